@@ -26,6 +26,8 @@ spec fn is_before(a: Lock, b: Lock) -> Bool {
   a.range.end < b.range.start or (a.range.end == b.range.start and a.mode != b.mode)
 }
 
+pub fn Holdings.new() -> Holdings { Holdings {} }
+
 pub spec fn Range.has(self, byte: Int) -> Bool { @start <= byte < @end }
 
 pub spec fn Holdings.holds(self, byte: Int, mode: Mode) -> Bool { covers(@locks, byte, mode) }
@@ -44,7 +46,7 @@ pub fn Holdings.set(edit self, range: Range, mode: Mode?) {
     }
   }
 
-  var next = Holdings {}
+  var next = Holdings.new()
   for at, lock in @locks {
     invariant every byte: Int {
       every held: Mode {
