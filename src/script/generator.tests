@@ -1,0 +1,47 @@
+const usual = Shape { clients: 4, steps: 100, bytes: 32, wait: 100 }
+
+type FewClients = Int where 1 <= it <= 9
+
+test "a script has the shape that was asked for" (
+  seed: u64,
+  clients: FewClients,
+  bytes: Count,
+  wait: Millis,
+) {
+  script = generate(seed, Shape { clients, steps: 40, bytes, wait })
+  expect script.clients == clients and script.steps.size == 40
+  for step in script.steps {
+    expect step.request.range().end <= bytes
+    expect step.request.wait() is none or step.request.wait() == wait
+  }
+}
+
+test "a seed gives its own script, every time" (seed: u64) {
+  expect generate(seed, usual) == generate(seed, usual)
+  expect generate(seed, usual) != generate(seed +% 1, usual)
+}
+
+test "a script uses every client and every kind of step" {
+  lines = generate(1, usual).steps.map(step => step.line())
+  for part in [
+    "0:", "1:", "2:", "3:", " lock shared", " lock exclusive", "unlock", "upgrade", "query shared",
+    "query exclusive", "wait 100",
+  ] {
+    expect lines.any(line => line.contains(part))
+  }
+}
+
+// People keep seeds, so a change that fails this test takes their meaning away.
+test "a seed gives the script that it always has" {
+  script = generate(7, Shape { clients: 3, steps: 8, bytes: 32, wait: 100 })
+  expect script.steps.map(step => step.line()) == [
+    "0: unlock 1 2",
+    "0: query shared 23 3",
+    "0: query exclusive 12 14",
+    "2: query shared 3 5",
+    "2: query exclusive 28 2",
+    "2: lock shared 30 1",
+    "1: query exclusive 12 14",
+    "0: lock shared 27 3 wait 100",
+  ]
+}
