@@ -1,0 +1,16 @@
+// The ways in which a library, or its helper, can fail a script.
+pub module
+
+import ../model/locks { Client }
+
+pub table Fault     | description: Str {
+  conflicting_grant | "the lock was granted while another client held a conflicting one"
+  false_refusal     | "the lock was refused, though nobody held a conflicting one"
+  wrong_blocker     | "the process that was named isn't another client with a conflicting lock"
+  missed_blocker    | "no blocker was named, though another client held a conflicting lock"
+  bad_reply         | "the reply doesn't answer the request"
+  unasked_reply     | "the helper replied when no request was open"
+}
+
+// `step` is the position in the script of the client's open request, if it had one.
+pub data Violation { fault: Fault, client: Client, step: Size? }
