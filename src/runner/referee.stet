@@ -1,26 +1,71 @@
-// Judges each reply against the model. It does no input or output.
+// Judges each reply against the model. It does no input or output, and is told the time.
+//
+// Replies come on separate pipes, so their order says little. A waiter's "ok" can overtake the
+// reply to the unlock that freed it. So a step is only sent once the referee is *settled*, which
+// means that every open request is blocked. Nothing can then change until that step takes effect,
+// so it's judged first. The waiters' replies are kept until it has been, and until each waiter that
+// it freed has either replied or lost the lock to another.
 import ../model/holdings { Lock }
 import ../model/locks { Client, Locks }
 import ../script/steps { Request, Step }
 import ./replies { ProcessId, Reply }
 import ./violations { Fault, Violation }
 
+// A library that counts in milliseconds may round a wait down.
+const rounding = 1ms
+
 // A request that has been sent, and hasn't been judged.
-data Call { step: Size, client: Client, request: Request }
+data Call {
+  step: Size,
+  client: Client,
+  request: Request,
+  sent_at: MonotonicTime,
+  // The rest is only for a request that may wait.
+  reply: Reply? = none,
+  was_blocked: Bool = false,
+  free_since: MonotonicTime? = none,
+}
+
+fn Call.may_wait(self) -> Bool { @request.wait() is not none }
+fn Call.wait(self) -> Duration { Duration.from_ms(@request.wait() else 0) }
+
+fn Call.wanted(self) -> Lock {
+  @request.wanted() else panic("only a lock or an upgrade wants a lock")
+}
 
 fn Call.violation(self, fault: Fault) -> Violation {
   Violation { fault, client: @client, step: @step }
 }
 
-pub type Referee { pub readonly locks: Locks, ids: List<ProcessId>, calls: List<Call> = [] }
-
-// `ids` has one id for each client.
-pub fn Referee.new(take ids: List<ProcessId>) -> Referee {
-  Referee { locks: Locks.new(ids.size), ids }
+// A wait can run out just as its lock comes free, so a library is only blamed if it had plenty of
+// time.
+fn Call.missed_its_wakeup(self) -> Bool {
+  @free_since is some(time) and time <= @sent_at + @wait() / 2
 }
 
+// How the requests that had to wait have ended.
+pub data Waits { granted: Size = 0, timed_out: Size = 0 }
+
+pub type Referee {
+  pub readonly locks: Locks,
+  pub readonly waits: Waits = Waits {},
+  ids: List<ProcessId>,
+  timeout: Duration,
+  calls: List<Call> = [],
+}
+
+// `ids` has one id for each client. A reply may take `timeout`, on top of its request's wait.
+pub fn Referee.new(take ids: List<ProcessId>, timeout: Duration) -> Referee {
+  Referee { locks: Locks.new(ids.size), ids, timeout }
+}
+
+pub fn Referee.is_busy(self, client: Client) -> Bool { @calls.any(call => call.client == client) }
+pub fn Referee.has_open_requests(self) -> Bool { not @calls.is_empty() }
+
 // Whether the model is up to date, so that another step can be sent.
-pub fn Referee.is_settled(self) -> Bool { @calls.is_empty() }
+pub fn Referee.is_settled(self) -> Bool {
+  @calls.all(call => call.may_wait() and call.reply is none and call.free_since is none)
+}
 
 // An upgrade means nothing unless the client shares the range. It may not, if it lost a race or if
 // shrinking has removed its lock.
@@ -28,35 +73,53 @@ pub fn Referee.should_skip(self, step: Step) -> Bool {
   step.request is :upgrade(range, _) and not @locks.held[step.client].shares_all_of(range)
 }
 
-pub fn Referee.note_sent(edit self, position: Size, step: Step) {
-  require @is_settled()
+// Call this just before sending the step, so that the helper's wait can't have begun before `now`.
+pub fn Referee.note_sent(edit self, position: Size, step: Step, now: MonotonicTime) {
+  require @is_settled() and not @is_busy(step.client)
 
-  @calls.push(Call { step: position, client: step.client, request: step.request })
-}
-
-// Fails with a Violation if the reply is wrong. `reply` is none for a line that couldn't be read.
-pub fn Referee.note_reply(edit self, client: Client, reply: Reply?) {
-  at = @calls.find_where(call => call.client == client)
-    else fail Violation { fault: :unasked_reply, client, step: none }
-  call = @calls.remove(at)
-  @judge_at_once(call, reply else fail call.violation(:bad_reply))
-}
-
-fn Referee.judge_at_once(edit self, call: Call, reply: Reply) {
-  fault = match call.request {
-    :query(wanted) => @fault_in_query(call.client, wanted, reply)
-    :unlock(range) => {
-      @locks.unlock(call.client, range)
-      if reply is :ok { none } else { Fault.bad_reply }
-    }
-    :lock(_, _) | :upgrade(_, _) => @judge_attempt(call.client, call.wanted(), reply)
+  var call = Call { step: position, client: step.client, request: step.request, sent_at: now }
+  if call.may_wait() {
+    call.was_blocked = @locks.is_blocked(call.client, call.wanted())
+    if not call.was_blocked { call.free_since = now }
   }
 
-  if fault is some(found) { fail call.violation(found) }
+  @calls.push(call)
 }
 
-fn Call.wanted(self) -> Lock {
-  @request.wanted() else panic("only a lock or an upgrade wants a lock")
+// The time by which the next reply has to come, and what's wrong if it doesn't.
+pub fn Referee.next_deadline(self) -> (MonotonicTime, Violation)? {
+  call = try @calls.filter(open => open.reply is none).min_by(open => open.sent_at + open.wait())
+  (call.sent_at + call.wait() + @timeout, call.violation(:no_reply))
+}
+
+// Fails with a Violation if this reply is wrong, or shows that an earlier one was. `reply` is none
+// for a line that couldn't be read.
+pub fn Referee.note_reply(edit self, client: Client, reply: Reply?, now: MonotonicTime) {
+  at = @calls.find_where(open => open.client == client and open.reply is none)
+    else fail Violation { fault: :unasked_reply, client, step: none }
+  call = copy @calls[at]
+  said = reply else fail call.violation(:bad_reply)
+  if call.may_wait() {
+    if fault_in_ending(call, said, now) is some(fault) { fail call.violation(fault) }
+    @calls[at].reply = said
+  } else {
+    if @judge_at_once(call, said) is some(fault) { fail call.violation(fault) }
+    @calls.remove(at)
+  }
+
+  if @calls.all(open => open.may_wait()) { @judge_waiters(now) }
+}
+
+fn Referee.judge_at_once(edit self, call: Call, reply: Reply) -> Fault? {
+  match call.request {
+    :query(wanted) => @fault_in_query(call.client, wanted, reply)
+    :lock(_, _) | :upgrade(_, _) => @judge_attempt(call.client, call.wanted(), reply)
+    :unlock(range) => {
+      if reply is not :ok { return :bad_reply }
+      @locks.unlock(call.client, range)
+      none
+    }
+  }
 }
 
 fn Referee.fault_in_query(self, asker: Client, wanted: Lock, reply: Reply) -> Fault? {
@@ -81,5 +144,48 @@ fn Referee.judge_attempt(edit self, client: Client, wanted: Lock, reply: Reply) 
     :ok => if @locks.try_lock(client, wanted) { none } else { :conflicting_grant }
     :busy => if @locks.is_blocked(client, wanted) { none } else { :false_refusal }
     :timeout | :deadlock | :free | :held(_) => :bad_reply
+  }
+}
+
+// What's wrong with the end of a wait, whatever the other clients go on to say.
+fn fault_in_ending(call: Call, reply: Reply, now: MonotonicTime) -> Fault? {
+  match reply {
+    :ok => none
+    :timeout => if now < call.sent_at + call.wait() - rounding { :early_timeout } else { none }
+    :busy | :deadlock | :free | :held(_) => :bad_reply
+  }
+}
+
+fn Referee.judge_waiters(edit self, now: MonotonicTime) {
+  @apply_grants()
+  for edit call in @calls {
+    is_blocked = @locks.is_blocked(call.client, call.wanted())
+    call.free_since = if is_blocked { none } else { call.free_since else now }
+  }
+
+  // A waiter that's free may have its lock already, and that could explain the others' replies.
+  if @calls.any(call => call.reply is none and call.free_since is not none) { return }
+
+  for call in @calls {
+    if call.reply == :ok { fail call.violation(:conflicting_grant) }
+    if call.reply == :timeout and call.missed_its_wakeup() { fail call.violation(:missed_wakeup) }
+  }
+
+  @waits.timed_out += @calls.count(call => call.reply == :timeout)
+  @calls.retain(call => call.reply is none)
+}
+
+// One grant can make way for another, if it turns an exclusive lock into a shared one. The order
+// needs no search: every winner still has its lock, so no right grant can block another.
+fn Referee.apply_grants(edit self) {
+  while @calls.find_where(
+    call => call.reply == :ok and not @locks.is_blocked(call.client, call.wanted())
+  ) is some(at) {
+    winner = @calls.remove(at)
+    if not @locks.try_lock(winner.client, winner.wanted()) {
+      panic("it was found not to be blocked")
+    }
+
+    if winner.was_blocked { @waits.granted += 1 }
   }
 }

@@ -1,18 +1,20 @@
 // Plays a conversation among four clients, whose ids are 100 to 103, and returns what the referee
-// finds wrong with it. "0: unlock 0 1" sends a step, and "0> ok" is a reply.
+// finds wrong with it. "0: unlock 0 1" sends a step, "0> ok" is a reply, and "+5" lets 5 ms pass.
 fn verdict(conversation: [Str]) -> Fault? {
-  var referee = Referee.new([100, 101, 102, 103])
+  var referee = Referee.new([100, 101, 102, 103], 1s), now = Clock.monotonic()
   for position, line in conversation {
     if steps.parse_step(line) is some(step) {
-      referee.note_sent(position, step)
+      referee.note_sent(position, step, now)
     } else if line.cut('>') is (client, some(said)) {
-      referee.note_reply(Size(number(client)), replies.parse_reply(said)) catch e { return e.fault }
+      referee.note_reply(Size(number(client)), replies.parse_reply(said), now) catch e {
+        return e.fault
+      }
     } else {
-      panic("the test has a mistake")
+      now += Duration.from_ms(number(line))
     }
   }
 
-  expect referee.is_settled()
+  expect not referee.has_open_requests()
   none
 }
 
@@ -70,4 +72,66 @@ test "a reply has to fit its request" {
     == :bad_reply
   expect verdict(["0: unlock 0 1", "1> ok"]) == :unasked_reply
   expect verdict(["0: unlock 0 1", "0> ok", "0> ok"]) == :unasked_reply
+}
+
+// Client 0 holds four bytes, and clients 1 and 2 wait for them, in that mode, for 100 ms.
+fn with_waiters(mode: Str, conversation: [Str]) -> Fault? {
+  (first, second) = ("1: lock {mode} 0 4 wait 100", "2: lock {mode} 0 4 wait 100")
+  setup: [Str] = ["0: lock exclusive 0 4", "0> ok", first, second]
+  verdict(setup + conversation)
+}
+
+test "a grant may arrive before the reply to the unlock that allowed it" {
+  expect with_waiters("shared", ["0: unlock 0 4", "0> ok", "1> ok", "2> ok"]) is none
+  expect with_waiters("shared", ["0: unlock 0 4", "2> ok", "1> ok", "0> ok"]) is none
+}
+
+test "either waiter may win, but not both" {
+  expect with_waiters("exclusive", ["0: unlock 0 4", "0> ok", "1> ok", "+100", "2> timeout"])
+    is none
+  expect with_waiters("exclusive", ["0: unlock 0 4", "0> ok", "2> ok", "+100", "1> timeout"])
+    is none
+  expect with_waiters("exclusive", ["0: unlock 0 4", "0> ok", "1> ok", "2> ok"])
+    == :conflicting_grant
+}
+
+test "a waiter isn't granted a lock that's still held" {
+  expect with_waiters("shared", ["1> ok"]) == :conflicting_grant
+  expect with_waiters("shared", ["0: unlock 0 3", "1> ok", "0> ok"]) == :conflicting_grant
+}
+
+test "a loser's timeout may arrive before the winner's grant" {
+  expect with_waiters("exclusive", ["0: unlock 0 4", "0> ok", "+100", "1> timeout", "2> ok"])
+    is none
+}
+
+test "a grant that downgrades a lock may arrive after one that it allowed" {
+  conversation: [Str] = [
+    "0: lock exclusive 0 1",
+    "0> ok",
+    "1: lock exclusive 1 1",
+    "1> ok",
+    "1: lock shared 0 2 wait 100",
+    "2: lock shared 1 1 wait 100",
+    "0: unlock 0 1",
+    "0> ok",
+    "2> ok",
+    "1> ok",
+  ]
+  expect verdict(conversation) is none
+}
+
+test "a timeout is wrong if the lock was free for half of the wait" {
+  expect with_waiters("shared", ["+50", "0: unlock 0 4", "0> ok", "1> ok", "+50", "2> timeout"])
+    == :missed_wakeup
+  expect with_waiters("shared", ["+51", "0: unlock 0 4", "0> ok", "1> ok", "+49", "2> timeout"])
+    is none
+  expect verdict(["0: lock shared 0 1 wait 100", "+100", "0> timeout"]) == :missed_wakeup
+}
+
+test "a wait has to last its time, and can't be refused" {
+  expect with_waiters("shared", ["+98", "1> timeout"]) == :early_timeout
+  expect with_waiters("shared", ["+99", "1> timeout", "2> timeout"]) is none
+  expect with_waiters("shared", ["1> busy"]) == :bad_reply
+  expect with_waiters("shared", ["0: unlock 0 4", "1> ok", "1> ok"]) == :unasked_reply
 }

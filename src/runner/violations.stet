@@ -8,6 +8,9 @@ pub table Fault     | description: Str {
   false_refusal     | "the lock was refused, though nobody held a conflicting one"
   wrong_blocker     | "the process that was named isn't another client with a conflicting lock"
   missed_blocker    | "no blocker was named, though another client held a conflicting lock"
+  early_timeout     | "the request timed out before its wait was over"
+  missed_wakeup     | "the request timed out, though its lock had been free for half of its wait"
+  no_reply          | "no reply came in time"
   bad_reply         | "the reply doesn't answer the request"
   unasked_reply     | "the helper replied when no request was open"
 }
