@@ -23,6 +23,7 @@ data Call {
   // The rest is only for a request that may wait.
   reply: Reply? = none,
   was_blocked: Bool = false,
+  was_deadlocked: Bool = false,
   free_since: MonotonicTime? = none,
 }
 
@@ -44,7 +45,7 @@ fn Call.missed_its_wakeup(self) -> Bool {
 }
 
 // How the requests that had to wait have ended.
-pub data Waits { granted: Size = 0, timed_out: Size = 0 }
+pub data Waits { granted: Size = 0, timed_out: Size = 0, deadlocked: Size = 0 }
 
 pub type Referee {
   pub readonly locks: Locks,
@@ -84,6 +85,35 @@ pub fn Referee.note_sent(edit self, position: Size, step: Step, now: MonotonicTi
   }
 
   @calls.push(call)
+  if call.was_blocked { @mark_deadlock(@calls.size - 1) }
+}
+
+// Marks each waiter that's in a cycle with the newest one. Only a new waiter can close a cycle,
+// since a client's locks don't change while it waits. The mark stays after the cycle breaks,
+// because a report of it may still be on its way.
+fn Referee.mark_deadlock(edit self, newest: Size) {
+  awaited = @reachable(newest, (from, to) => @waits_for(from, to))
+  awaiting = @reachable(newest, (from, to) => @waits_for(to, from))
+  for at in awaited.intersection(awaiting) { @calls[at].was_deadlocked = true }
+}
+
+fn Referee.waits_for(self, waiter: Call, other: Call) -> Bool {
+  @locks.is_blocker(other.client, waiter.client, waiter.wanted())
+}
+
+// The positions of the calls that are one or more links away from the one at `start`.
+fn Referee.reachable(self, start: Size, is_link: fn(Call, Call) -> Bool) -> Set<Size> {
+  var found = Set<Size>(), to_visit: List<Size> = [start]
+  while to_visit.pop() is some(from) {
+    for to, call in @calls {
+      if not found.has(to) and is_link(@calls[from], call) {
+        found.add(to)
+        to_visit.push(to)
+      }
+    }
+  }
+
+  found
 }
 
 // The time by which the next reply has to come, and what's wrong if it doesn't.
@@ -152,7 +182,8 @@ fn fault_in_ending(call: Call, reply: Reply, now: MonotonicTime) -> Fault? {
   match reply {
     :ok => none
     :timeout => if now < call.sent_at + call.wait() - rounding { :early_timeout } else { none }
-    :busy | :deadlock | :free | :held(_) => :bad_reply
+    :deadlock => if call.was_deadlocked { none } else { :false_deadlock }
+    :busy | :free | :held(_) => :bad_reply
   }
 }
 
@@ -172,6 +203,7 @@ fn Referee.judge_waiters(edit self, now: MonotonicTime) {
   }
 
   @waits.timed_out += @calls.count(call => call.reply == :timeout)
+  @waits.deadlocked += @calls.count(call => call.reply == :deadlock)
   @calls.retain(call => call.reply is none)
 }
 

@@ -135,3 +135,45 @@ test "a wait has to last its time, and can't be refused" {
   expect with_waiters("shared", ["1> busy"]) == :bad_reply
   expect with_waiters("shared", ["0: unlock 0 4", "1> ok", "1> ok"]) == :unasked_reply
 }
+
+// Clients 0, 1 and 2 each hold the byte of their own number, and 0 and 1 wait for the next one.
+fn in_a_chain(conversation: [Str]) -> Fault? {
+  setup: [Str] = [
+    "0: lock exclusive 0 1",
+    "0> ok",
+    "1: lock exclusive 1 1",
+    "1> ok",
+    "2: lock exclusive 2 1",
+    "2> ok",
+    "0: lock shared 1 1 wait 100",
+    "1: lock shared 2 1 wait 100",
+  ]
+  verdict(setup + conversation)
+}
+
+test "any waiter in a cycle may be told of the deadlock, and none has to be" {
+  closing = "2: lock shared 0 1 wait 100"
+  expect in_a_chain([closing, "2> deadlock", "+100", "0> timeout", "1> timeout"]) is none
+  expect in_a_chain([closing, "0> deadlock", "+100", "1> timeout", "2> timeout"]) is none
+  expect in_a_chain([closing, "+100", "0> timeout", "1> timeout", "2> timeout"]) is none
+  expect in_a_chain([closing, "+100", "0> timeout", "1> timeout", "2> deadlock"]) is none
+}
+
+test "a waiter outside a cycle isn't deadlocked" {
+  expect in_a_chain([each("0> deadlock", "1> deadlock")]) == :false_deadlock
+  expect in_a_chain(["3: lock shared 0 1 wait 100", "2: lock shared 0 1 wait 100", "3> deadlock"])
+    == :false_deadlock
+  expect in_a_chain(["+100", "0> timeout", "2: lock shared 0 1 wait 100", "2> deadlock"])
+    == :false_deadlock
+}
+
+test "two readers that both upgrade are deadlocked" {
+  expect after_setup([
+    "0: upgrade 2 2 wait 9",
+    "1: upgrade 2 2 wait 9",
+    "1> deadlock",
+    "1: unlock 2 2",
+    "1> ok",
+    "0> ok",
+  ]) is none
+}
