@@ -5,6 +5,8 @@
 // means that every open request is blocked. Nothing can then change until that step takes effect,
 // so it's judged first. The waiters' replies are kept until it has been, and until each waiter that
 // it freed has either replied or lost the lock to another.
+pub module
+
 import ../model/holdings { Lock }
 import ../model/locks { Client, Locks }
 import ../script/steps { Request, Step }
@@ -66,6 +68,11 @@ pub fn Referee.has_open_requests(self) -> Bool { not @calls.is_empty() }
 // Whether the model is up to date, so that another step can be sent.
 pub fn Referee.is_settled(self) -> Bool {
   @calls.all(call => call.may_wait() and call.reply is none and call.free_since is none)
+}
+
+// The position in the script of the client's open request.
+pub fn Referee.open_step(self, client: Client) -> Size? {
+  @calls.first_where(call => call.client == client)?.step
 }
 
 // An upgrade means nothing unless the client shares the range. It may not, if it lost a race or if

@@ -18,6 +18,11 @@ pub fn parse_reply(line: Str) -> Reply? {
   }
 }
 
+// A helper's first line.
+pub fn parse_greeting(line: Str) -> ProcessId? {
+  if line.words().list() is ["ready", id] { id.to_int() } else { none }
+}
+
 test parse_reply {
   "ok"      => :ok
   "held 12" => :held(12)

@@ -14,6 +14,7 @@ pub table Fault     | description: Str {
   no_reply          | "no reply came in time"
   bad_reply         | "the reply doesn't answer the request"
   unasked_reply     | "the helper replied when no request was open"
+  helper_died       | "the helper ended before its input did, or didn't end cleanly"
 }
 
 // `step` is the position in the script of the client's open request, if it had one.

@@ -1,0 +1,181 @@
+// Plays one script on its clients, and has the referee judge what they say.
+pub module
+
+import ../model/locks { Client, Locks }
+import ../script/steps { Script, Step }
+import ./referee { Referee, Waits }
+import ./replies { ProcessId }
+import ./violations { Violation }
+
+// A client's line, its end, or nothing by the deadline. `how` describes the end for the user.
+pub type Event = said(Client, Text) | ended(Client, is_clean: Bool, how: Text) | quiet
+
+// One script's clients, which have just been started.
+pub port Clients {
+  send(client: Client, line: Str)
+
+  // Returns an event that has already happened, even if the deadline has passed.
+  next_event(deadline: MonotonicTime) within forever -> Event
+  close_inputs()
+}
+
+// Is told what happens, as it happens.
+pub port Trace {
+  sent(position: Size, step: Step)
+  skipped(position: Size, step: Step)
+  heard(client: Client, line: Str)
+  model_is(locks: Locks)
+}
+
+pub data NoTrace {}
+
+pub NoTrace is Trace {
+  fn sent(self, _position: Size, _step: Step) {}
+  fn skipped(self, _position: Size, _step: Step) {}
+  fn heard(self, _client: Client, _line: Str) {}
+  fn model_is(self, _locks: Locks) {}
+}
+
+// `evidence` is what the client said, or how it ended. The script's first `steps_used` steps led
+// here.
+pub data Failure { violation: Violation, evidence: Text?, locks: Locks, steps_used: Size }
+pub type Outcome = passed(steps_sent: Size, Waits) | failed(Failure)
+
+// The script couldn't be run, so there's no verdict.
+pub type NoVerdict = not_ready(Client, why: Text) | interrupted
+
+// A reply may take `timeout`, on top of its request's wait. So may a client's start, and its end.
+pub fn run(script: Script, timeout: Duration) -> Outcome {
+  var game = Game { referee: Referee.new(await_greetings(script.clients, timeout), timeout) }
+  {
+    for step in script.steps { game.play(step) }
+    game.await_all_replies()
+    game.await_exits(script.clients, timeout)
+  } catch Violation(violation) {
+    evidence = copy game.evidence.get(violation.client)
+    return :failed(Failure {
+      violation,
+      evidence,
+      locks: game.referee.locks,
+      steps_used: game.steps_used,
+    })
+  }
+
+  :passed(game.steps_sent, game.referee.waits)
+}
+
+fn next_event(deadline: MonotonicTime) -> Event {
+  :ok(event) = Clients.next_event(deadline) else fail NoVerdict.interrupted
+  event
+}
+
+fn await_greetings(clients: Size, timeout: Duration) -> List<ProcessId> {
+  deadline = Clock.monotonic() + timeout
+  var ids = List<ProcessId?>.filled(clients, none)
+  while ids.find(none) is some(silent) {
+    match next_event(deadline) {
+      :said(client, line) => {
+        if ids[client] is not none {
+          fail NoVerdict.not_ready(client, "it went on to say: {line}")
+        }
+
+        id = replies.parse_greeting(line)
+          else fail NoVerdict.not_ready(client, "expected `ready ID`, but it said: {line}")
+        if ids.has(id) {
+          fail NoVerdict.not_ready(client, "another client has the id {id} too")
+        }
+
+        ids[client] = id
+      }
+      :ended(client, _, how) => fail NoVerdict.not_ready(client, how)
+      :quiet => fail NoVerdict.not_ready(silent, "it didn't say `ready ID` within {timeout}")
+    }
+  }
+
+  ids.filter_map(id => id)
+}
+
+type Game {
+  referee: Referee,
+  // What each client has said since its latest step.
+  evidence: Map<Client, Text> = Map(),
+  steps_used: Size = 0,
+  steps_sent: Size = 0,
+}
+
+fn Game.play(edit self, step: Step) {
+  // Waiting for this client alone would leave the other waits about to run out, and the next few
+  // steps would race with them. That would make replays differ.
+  if @referee.is_busy(step.client) { @await_all_replies() }
+
+  position = @steps_used
+  @steps_used += 1
+  if @referee.should_skip(step) { return Trace.skipped(position, step) }
+
+  Trace.sent(position, step)
+  @referee.note_sent(position, step, Clock.monotonic())
+  Clients.send(step.client, step.request.line())
+  @evidence.swap_remove(step.client)
+  @steps_sent += 1
+  @settle(Clock.monotonic())
+
+  // No helper can say when it has gone to sleep in the library. Without a pause, the next step
+  // could free the lock first, and then nothing would have tested the wait.
+  if @referee.is_busy(step.client) and step.request.wait() is some(millis) {
+    @settle(Clock.monotonic() + Duration.from_ms(millis) / 50)
+  }
+}
+
+// Listens until the model is up to date, but at least until `earliest`.
+fn Game.settle(edit self, earliest: MonotonicTime) {
+  loop {
+    if not @referee.is_settled() { @await_reply() } else if not @listen(earliest) { return }
+  }
+}
+
+fn Game.await_all_replies(edit self) {
+  while @referee.has_open_requests() { @await_reply() }
+}
+
+fn Game.await_reply(edit self) {
+  (deadline, if_late) =
+    @referee.next_deadline() else panic("a request is judged once all have replies")
+  if not @listen(deadline) { fail if_late }
+}
+
+// Handles one event, or returns false if there's none by the deadline.
+fn Game.listen(edit self, deadline: MonotonicTime) -> Bool {
+  match next_event(deadline) {
+    :said(client, line) => @hear(client, line)
+    :ended(client, _, how) => @report_death(client, how)
+    :quiet => return false
+  }
+
+  true
+}
+
+fn Game.hear(edit self, client: Client, line: Str) {
+  Trace.heard(client, line)
+  @evidence[client] = "it said: {line}"
+  @referee.note_reply(client, replies.parse_reply(line), Clock.monotonic())
+  Trace.model_is(@referee.locks)
+}
+
+fn Game.report_death(edit self, client: Client, how: Str) {
+  @evidence[client] = how
+  fail Violation { fault: :helper_died, client, step: @referee.open_step(client) }
+}
+
+fn Game.await_exits(edit self, clients: Size, timeout: Duration) {
+  Clients.close_inputs()
+  deadline = Clock.monotonic() + timeout
+  var is_running = List.filled(clients, true)
+  while is_running.find(true) is some(running) {
+    match next_event(deadline) {
+      :said(client, line) => @hear(client, line)
+      :ended(client, true, _) => is_running[client] = false
+      :ended(client, false, how) => @report_death(client, how)
+      :quiet => @report_death(running, "it was still running {timeout} after its input ended")
+    }
+  }
+}

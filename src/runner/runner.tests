@@ -1,0 +1,98 @@
+import sim
+import tasks
+import ../script/reproducer
+import ./violations { Fault }
+
+// Clients that produce these events, each at that many milliseconds from the start.
+type Canned { start: MonotonicTime, events: List<(Int, Event)>, sent: List<Text> = [] }
+
+Canned is Clients {
+  fn send(edit self, client: Client, line: Str) {
+    @sent.push("{client}: {line} at {(Clock.monotonic() - @start).ms()}")
+  }
+
+  fn next_event(edit self, deadline: MonotonicTime) -> Clients.next_event {
+    due = @events.first().map(((millis, _)) => @start + Duration.from_ms(millis))
+      else MonotonicTime.distant_future()
+    _ = tasks.sleep(min(due, deadline) - Clock.monotonic())
+    :ok(if due <= Clock.monotonic() { @events.remove(0).1 } else { :quiet })
+  }
+
+  fn close_inputs(self) {}
+}
+
+fn canned(events: [(Int, Event)]) -> Canned {
+  Canned { start: Clock.monotonic(), events: copy events }
+}
+
+fn greeted(events: [(Int, Event)]) -> Canned {
+  greetings: [(Int, Event)] = [(0, :said(1, "ready 11")), (0, :said(0, "ready 10"))]
+  canned(greetings + events)
+}
+
+fn play(edit clients: Canned, lines: Str) -> Outcome {
+  sim.set_max_delay(0ms)  // The canned events keep to their times, whatever has been sent.
+  script = reproducer.parse("clients 2\n{lines}").script
+  with Clients = edit clients, Trace = NoTrace {} { run(script, 1s) }
+}
+
+fn fault_of(take clients: Canned, lines: Str) -> Fault? {
+  var playing = clients
+  if play(edit playing, lines) is :failed(failure) { failure.violation.fault } else { none }
+}
+
+test "other clients go on while one waits, and its own next step is held back" {
+  var clients = greeted([
+    (5, :said(0, "ok")),
+    (9, :said(0, "free")),
+    (105, :said(1, "timeout")),
+    (110, :said(1, "held 10")),
+    (111, :ended(0, true, "")),
+    (111, :ended(1, true, "")),
+  ])
+  lines = """
+    0: lock exclusive 0 4
+    1: lock shared 0 4 wait 100
+    0: query shared 0 4
+    1: upgrade 0 4
+    1: query shared 0 4
+    """
+  expect play(edit clients, lines) == :passed(4, Waits { timed_out: 1 })
+  expect clients.sent == [
+    "0: lock exclusive 0 4 at 0",
+    "1: lock shared 0 4 wait 100 at 5",
+    "0: query shared 0 4 at 7",
+    "1: query shared 0 4 at 105",
+  ]
+}
+
+test "a reply that's too late fails the script, and nothing more is sent" {
+  var clients = greeted([(1101, :said(0, "ok"))])
+  outcome = play(edit clients, "0: lock shared 0 1 wait 100\n0: unlock 0 1")
+  expect outcome is :failed(failure)
+    and failure.violation == Violation { fault: :no_reply, client: 0, step: 0 }
+  expect clients.sent.size == 1
+}
+
+test "a helper has to last until its input ends, and then end cleanly" {
+  step = "0: unlock 0 1"
+  reply = (1, Event.said(0, "ok"))
+  expect fault_of(greeted([(1, :ended(1, true, ""))]), step) == :helper_died
+  expect fault_of(greeted([reply, (2, :ended(0, false, ""))]), step) == :helper_died
+  expect fault_of(greeted([reply, (2, :ended(0, true, ""))]), step) == :helper_died
+  expect fault_of(greeted([reply, (2, :said(0, "ok"))]), step) == :unasked_reply
+}
+
+test "there's no verdict unless each helper gives an id of its own" {
+  event = each(
+    Event.said(1, "ready 10"),
+    :said(1, "hello"),
+    :said(0, "ready 11"),
+    :ended(1, false, ""),
+    :quiet,
+  )
+  expect fault_of(
+    canned([(0, :said(0, "ready 10")), (0, event)]),
+    "0: unlock 0 1",
+  ) fails NoVerdict.not_ready(_, _)
+}
