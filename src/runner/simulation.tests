@@ -1,0 +1,191 @@
+// Plays generated scripts on fake clients. Each is a task, and its lines take random times to
+// travel.
+import sim
+import tasks
+import ../model/holdings { Lock, Mode }
+import ../model/locks { Client, Locks }
+import ../script/generator { Shape }
+import ../script/steps { Script, Step }
+import ./fake_library { Bug, FakeLibrary, Library, Process, file_size }
+import ./runner { Clients, Event, Outcome, Trace }
+import ./violations { Fault }
+
+const client_count = 4
+const posted = tasks.Notify.new()
+
+fn process_of(client: Client) -> Process { Process { file: "records", id: 100 + client } }
+
+shared port Wires = Mail { put_step, take_step, put_event, take_event, is_in_turn }
+
+// A step of none is the end of a client's input.
+type Mail {
+  steps: List<(Client, Text?)> = [],
+  events: Deque<Event> = Deque(),
+  unanswered: List<Client> = [],
+}
+
+fn Mail.put_step(edit self, client: Client, take line: Text?) {
+  @unanswered.push(client)
+  @steps.push((client, line))
+  posted.wake_all()
+}
+
+fn Mail.take_step(edit self, client: Client) -> Text?? {
+  some(@steps.remove(try @steps.find_where(((to, _)) => to == client)).1)
+}
+
+fn Mail.put_event(edit self, take event: Event) {
+  @events.push_back(event)
+  posted.wake_all()
+}
+
+fn Mail.take_event(edit self) -> Event? {
+  event = try @events.pop_front()
+  if event is :said(client, _) and @unanswered.find(client) is some(at) { @unanswered.remove(at) }
+  event
+}
+
+fn Mail.is_in_turn(self) -> Bool { Set.of(@unanswered).size == @unanswered.size }
+
+type FakeClients {}
+
+FakeClients is Clients {
+  fn send(self, client: Client, line: Str) { Wires.put_step(client, line) }
+
+  fn next_event(self, deadline: MonotonicTime) -> Clients.next_event {
+    var event: Event? = none
+    _ = posted.wait_until(deadline - Clock.monotonic(), () => {
+      event = Wires.take_event()
+      event is not none
+    })
+
+    :ok(event else :quiet)
+  }
+
+  fn close_inputs(self) {
+    for client in 0..client_count { Wires.put_step(client, none) }
+  }
+}
+
+fn serve(client: Client, lag: Duration) {
+  Wires.put_event(:said(client, "ready {process_of(client).id}"))
+  while posted.wait_for_item(() => Wires.take_step(client)) is :ok(some(line)) {
+    _ = tasks.sleep(lag * Random.below(10) / 10)
+    reply = fake_library.answer(process_of(client), line)
+    _ = tasks.sleep(lag * Random.below(10) / 10)
+    Wires.put_event(:said(client, reply))
+  }
+
+  Wires.put_event(:ended(client, true, ""))
+}
+
+// Keeps the latest model, and notes whether it ever differed from the library as a step was sent.
+shared type Watcher { model: Locks = Locks.new(client_count), has_differed: Bool = false }
+
+Watcher is Trace {
+  fn sent(edit self, _position: Size, _step: Step) {
+    for client, holdings in @model.held {
+      if modes_in(holdings.locks) != Library.modes_of(process_of(client)) { @has_differed = true }
+    }
+  }
+
+  fn skipped(self, _position: Size, _step: Step) {}
+  fn heard(self, _client: Client, _line: Str) {}
+  fn model_is(edit self, locks: Locks) { @model = locks }
+}
+
+fn modes_in(held: [Lock]) -> List<Mode?> {
+  List.filled_by(
+    file_size,
+    byte => held.first_where(lock => lock.range.start <= byte < lock.range.end)?.mode,
+  )
+}
+
+fn is_tidy(held: [Lock]) -> Bool {
+  for at, a in held {
+    for b in held[at + 1..] {
+      gap = max(a.range.start, b.range.start) - min(a.range.end, b.range.end)
+      if gap < 0 or (gap == 0 and a.mode == b.mode) { return false }
+    }
+  }
+
+  true
+}
+
+fn has_no_conflict(model: Locks) -> Bool {
+  all_modes = model.held.map(holdings => modes_in(holdings.locks))
+  for byte in 0..file_size {
+    holders = all_modes.filter_map(modes => modes[byte])
+    if holders.size > 1 and holders.has(:exclusive) { return false }
+  }
+
+  true
+}
+
+fn play(seed: u64, lag: Duration) -> Outcome {
+  script = generator.generate(seed, Shape {
+    clients: client_count,
+    steps: 60,
+    bytes: file_size,
+    wait: 100,
+  })
+
+  tasks.cancel_when(
+    () => with Clients = FakeClients {} { runner.run(script, 1m) },
+    () => {
+      _ = tasks.map_index(client_count, client => serve(client, lag))
+      _ = tasks.sleep(forever)
+    },
+  )
+}
+
+// Plays the script while the simulation reorders its tasks, and watches the rules throughout.
+fn play_watched(seed: u64, lag: Duration) -> Outcome {
+  always(
+    () => Wires.is_in_turn()
+      and Trace.model.held.all(holdings => is_tidy(holdings.locks))
+      and has_no_conflict(Trace.model),
+    () => simulate(only: [], () => play(seed, lag)),
+  )
+}
+
+with Library = FakeLibrary {}, Wires = Mail {}, Trace = Watcher {}
+
+// The longest lag is more than a whole wait, so timeouts race with everything.
+test "a correct library passes, however its replies are delayed" (seed: u64) {
+  expect play_watched(seed, each(0ms, 10ms, 150ms)) is :passed(_, _)
+  expect not Trace.has_differed
+}
+
+// A waiter that's wrongly granted can get in another client's way before its own reply arrives.
+const signs_of_a_lost_lock: [Fault] = [
+  :conflicting_grant,
+  :missed_blocker,
+  :false_refusal,
+  :wrong_blocker,
+]
+
+table faults_of(bug: Bug) -> [Fault] {
+  :ignores_readers        => signs_of_a_lost_lock
+  :one_byte_too_far       => [:false_refusal, :wrong_blocker, :missed_wakeup]
+  :names_any_holder       => [:wrong_blocker]
+  :unlocks_everything     => signs_of_a_lost_lock
+  :refusal_drops_the_lock => signs_of_a_lost_lock
+  :never_wakes            => [:missed_wakeup]
+  :gives_up_early         => [:early_timeout]
+  :cries_deadlock         => [:false_deadlock]
+}
+
+test "each bug is found within a few scripts, and the model stays sound meanwhile" {
+  bug = each(Bug.all)
+  for seed in 0..30 {
+    with Library = FakeLibrary { bug }, Wires = Mail {}, Trace = Watcher {} {
+      if play_watched(u64(seed), 1ms) is :failed(failure) {
+        expect faults_of(bug).has(failure.violation.fault)
+        return
+      }
+    }
+  }
+
+  panic("the bug wasn't found")
+}
