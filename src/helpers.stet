@@ -1,0 +1,130 @@
+// Runs a script on real helper processes, one for each client.
+import children { Children }
+import cli
+import exec
+import file_changes
+import io
+import streams { LineReader }
+import tasks
+import ./model/locks { Client }
+import ./runner/runner { Clients, Event, NoVerdict, Outcome }
+import ./script/steps { Millis, Script }
+
+// No reply is nearly this long. A helper that never ends its line mustn't fill the memory.
+const max_line_bytes = 4096
+const kept_error_bytes = 2048
+
+// The lock files go in `folder`. Unless `shows_errors`, a helper's standard error is only quoted if
+// it dies.
+pub data Setup { program: cli.Setting, folder: Path, shows_errors: Bool }
+
+// Each call has new processes and a new file, so nothing is left over from another script.
+pub fn play(setup: Setup, script: Script, timeout: Millis) -> Outcome {
+  file_changes.with_temp_folder_in(setup.folder, (name, _) => {
+    file: Path = "{setup.folder}/{name}/records"
+    io.save(file, "", durable: false)
+
+    var helpers = Helpers { processes: Children<Client>.new(max_line_bytes) }
+    for client in 0..script.clients { helpers.start(client, setup, file) }
+    with Clients = take helpers { runner.run(script, Duration.from_ms(timeout)) }
+  })
+}
+
+// Dropping this kills the processes that are left.
+type Helpers {
+  processes: Children<Client>,
+  outputs: List<LineReader> = [],
+  errors: List<List<u8>> = [],
+  events: Deque<Event> = Deque(),
+}
+
+fn Helpers.start(edit self, client: Client, setup: Setup, file: Path) {
+  options = exec.Start {
+    input: :pipe,
+    output: :pipe,
+    error: if setup.shows_errors { :inherit } else { :pipe },
+    group: :new_group,
+    input_permit: exec.any_input(),
+  }
+
+  program = setup.program.setting()
+  started = exec.start("{program} {exec.any_argument(file)}", options)
+  match started {
+    :started(_) => {}
+    :not_runnable => fail NoVerdict.not_ready(client, "it isn't a program")
+    :failed(cause) => fail NoVerdict.not_ready(client, "{cause}")
+  }
+
+  if not @processes.add(client, started) { panic("each client is started once") }
+  @outputs.push(LineReader.new_fail_fast(max_line_bytes))
+  @errors.push([])
+}
+
+Helpers is Clients {
+  fn send(edit self, client: Client, line: Str) {
+    // A helper that takes no input is reported when it ends, or when its reply is late.
+    _ = @processes.send(client, "{line}\n")
+  }
+
+  fn next_event(edit self, deadline: MonotonicTime) -> Clients.next_event {
+    var is_late = false
+    loop {
+      if tasks.is_canceled() { return :canceled }
+      if @events.pop_front() is some(event) { return :ok(event) }
+      if is_late { return :ok(:quiet) }
+
+      // The last look begins after the deadline, so a helper isn't blamed if this program was slow.
+      time_left = max(deadline - Clock.monotonic(), 0s)
+      is_late = time_left == 0s
+      tasks.limit_waits(time_left, () => @processes.wait())
+      while @processes.next() is some(news) { @translate(news) }
+    }
+  }
+
+  fn close_inputs(edit self) {
+    for client in 0..@outputs.size { @processes.close(client) }
+  }
+}
+
+fn Helpers.translate(edit self, take news: children.Event<Client>) {
+  match take news {
+    :output(client, bytes) => @split_lines(client, bytes, false)
+    :error(client, bytes) => {
+      edit kept = @errors[client]
+      kept.extend(bytes)
+      if kept.size > kept_error_bytes { kept.remove_range(0, kept.size - kept_error_bytes) }
+    }
+    :writable(_) => {}
+    :exited(client, result) => {
+      @split_lines(client, [], true)
+      errors = @errors[client].utf8_lossy()
+      quote = if errors.is_blank() { "" } else { ", after writing: {errors.trim()}" }
+      @events.push_back(
+        :ended(client, result.status is :exited(0), "{describe(result.status)}{quote}")
+      )
+    }
+  }
+}
+
+fn Helpers.split_lines(edit self, client: Client, take bytes: List<u8>, has_ended: Bool) {
+  var unread = bytes
+  edit output = @outputs[client]
+  {
+    while output.next_from_buffer(edit unread, has_ended) {
+      @events.push_back(:said(client, output.line().utf8_lossy()))
+    }
+  } catch _ {
+    @events.push_back(:said(client, "(a line of over {max_line_bytes} bytes)"))
+  }
+}
+
+fn describe(status: exec.ExitStatus) -> Text {
+  match status {
+    :exited(code) => "it exited with {code}"
+    :killed(signal) => "it was killed by signal {signal}"
+    :needs_terminal => "it tried to use the terminal"
+    :failed(cause) => "it was lost track of: {cause}"
+    :not_runnable | :timed_out | :too_large | :canceled =>
+      panic("it started, has no limits, and isn't stopped")
+  }
+}

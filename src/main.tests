@@ -1,0 +1,116 @@
+// These tests run the real main on a simulated machine, whose helper processes call a fake library.
+import io
+import tasks
+import unix
+import server/scenarios { CommandResult, run_command, write_file }
+import ./runner/fake_library { FakeLibrary, Library }
+
+fn print(text: Str) {
+  io.write_stdout(text) catch _ {}
+}
+
+// A helper's name says how it behaves. Any that isn't listed is a good one.
+fn helper_main(name: Str) -> u8 {
+  process = fake_library.Process { file: "{Env.args()[0]}", id: unix.Process.pid() }
+  if name == "mute" { _ = tasks.sleep(forever) }
+  print("ready {process.id}\n")
+  io.each_stdin_line(line => match name {
+    "crashes" => fail io.error("records", :denied)
+    "hangs" => _ = tasks.sleep(forever)
+    "babbles" => print("x".repeat(5000))
+    "stutters" => for char in "{fake_library.answer(process, line.utf8_lossy())}\r\n".chars {
+      _ = tasks.sleep(1ms)
+      print("{char}")
+    }
+    else => print("{fake_library.answer(process, line.utf8_lossy())}\n")
+  }) catch e {
+    return io.report(3, "{e}")
+  }
+
+  0
+}
+
+fn with_tool(scene: fn()) {
+  scenarios.run(main, autostart: false, other_programs: name => helper_main(name), scene)
+}
+
+with Library = FakeLibrary {}
+
+const handover = """
+  clients 2
+  0: lock exclusive 0 4
+  1: lock shared 2 4 wait 100
+  0: unlock 2 2
+  0: upgrade 0 1
+  """
+
+fn replay_handover(helper: Str) -> CommandResult {
+  write_file("script", handover)
+  run_command("replay script --helper {helper}")
+}
+
+test "a replay shows each step, each reply and the model" with scenarios {
+  with_tool(() => {
+    expected = """
+      step 1, 0: lock exclusive 0 4
+        0 says ok
+        model: 0 holds exclusive 0 4
+      step 2, 1: lock shared 2 4 wait 100
+      step 3, 0: unlock 2 2
+        0 says ok
+        model: 0 holds exclusive 0 2
+        1 says ok
+        model: 0 holds exclusive 0 2; 1 holds shared 2 4
+      step 4, 0: upgrade 0 1 (skipped, as the client doesn't share that range)
+      passed
+
+      """
+    expect replay_handover("good") == CommandResult { stdout: expected }
+    expect replay_handover("stutters").exit_code == 0
+  })
+}
+
+test "a replay explains a failure" with Library = FakeLibrary { bug: :never_wakes }, scenarios {
+  with_tool(() => {
+    result = replay_handover("good")
+    expect result.exit_code == 1
+    expect result.stdout.ends_with("""
+      failed: the request timed out, though its lock had been free for half of its wait
+        at step 2, 1: lock shared 2 4 wait 100
+        it said: timeout
+        model: 0 holds exclusive 0 2
+
+      """)
+  })
+}
+
+test "a helper that crashes, hangs or babbles fails the script" with scenarios {
+  with_tool(() => {
+    (helper, reason) = each(
+      ("crashes", "it exited with 3"),
+      ("hangs", "no reply came in time"),
+      ("babbles", "a line of over 4096 bytes"),
+    )
+    result = replay_handover(helper)
+    expect result.exit_code == 1 and result.stdout.contains(reason)
+  })
+}
+
+test "there's no verdict without a script, a folder and a helper that starts" with scenarios {
+  with_tool(() => {
+    write_file("bad", "clients 1\n1: unlock 0 1")
+    expect run_command("replay bad --helper good") == CommandResult {
+      exit_code: 2,
+      stderr: "locktest: line 2: no `clients` line above covers that client (they're numbered from 0)\n",
+    }
+
+    expect run_command("replay absent --helper good")
+      == CommandResult { exit_code: 2, stderr: "locktest: absent: no such file or folder\n" }
+    expect replay_handover("good --dir absent")
+      == CommandResult { exit_code: 2, stderr: "locktest: absent: no such file or folder\n" }
+    expect replay_handover("mute") == CommandResult {
+      exit_code: 2,
+      stderr: "locktest: mute didn't start as client 0: it didn't say `ready ID` within 5s\n",
+    }
+  })
+}
