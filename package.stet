@@ -6,7 +6,7 @@ folder src/runner trusted
 
 limits src/main.stet
   may read args
-  may edit $TMPDIR, /tmp, $--dir
+  may edit $TMPDIR, /tmp, $--dir, $--out, failures
   // Only --helper is run, but a narrower line refuses a helper that was built in /tmp or in --dir.
   may run anything
   only src/helpers may use programs

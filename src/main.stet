@@ -1,3 +1,4 @@
+// locktest run --helper PROGRAM [OPTIONS]
 // locktest replay FILE --helper PROGRAM
 //
 // Exits with 0 if the library passes, 1 if it fails, and 2 if there's no verdict.
@@ -8,7 +9,10 @@ import tasks
 import ./helpers { Setup }
 import ./report { Narrator, say }
 import ./runner/runner { NoVerdict, Trace }
+import ./script/generator { Count, Shape }
 import ./script/reproducer { BadLine }
+import ./script/steps { ClientCount, Millis }
+import ./search { Search }
 
 // Checks a byte-range locking library against a model.
 data Options {
@@ -18,10 +22,49 @@ data Options {
 }
 
 type Command =
+  | run(RunOptions)         // run random scripts, and save the first that fails
   | replay(file: cli.File)  // run a saved script, and show each step
+
+data RunOptions {
+  seed: u64?,  // the first script's seed, which is random if it's left out
+  scripts: Count = 100,  // how many scripts to run
+  clients: ClientCount = 8,  // the processes in each script
+  steps: Count = 100,  // the steps in each script
+  bytes: Count = 64,  // the size of the region that they lock
+  wait: Millis = 100,  // how long a blocking request waits
+  timeout: Millis = reproducer.default_timeout,  // how long a reply may take, on top of any wait
+  jobs: Count = 4,  // how many scripts to run at once, each on its own file
+  out: cli.File?,  // where to save a failure, if not in failures/
+}
 
 Options is cli.Cli {
   helper as "--helper PROGRAM", dir as "--dir FOLDER", command as "COMMAND"
+}
+
+RunOptions is cli.Cli {
+  wait as "--wait MS", timeout as "--timeout MS", out as "--out FOLDER"
+}
+
+fn run(options: RunOptions, setup: Setup) -> u8 {
+  plan = Search {
+    setup,
+    first_seed: options.seed else u64(Random.below(1_000_000_000)),
+    scripts: options.scripts,
+    jobs: options.jobs,
+    shape: Shape {
+      clients: options.clients,
+      steps: options.steps,
+      bytes: options.bytes,
+      wait: options.wait,
+    },
+    timeout: options.timeout,
+  }
+
+  found = plan.find_failure() else return 0
+
+  // The library has failed, whatever goes wrong from here on.
+  plan.save_failure(found, options.out?.path() else "failures") catch e { complain(e.unquoted()) }
+  1
 }
 
 fn replay(file: Path, setup: Setup) -> u8 {
@@ -40,31 +83,37 @@ fn replay(file: Path, setup: Setup) -> u8 {
 }
 
 fn perform(options: Options) -> u8 {
+  program = options.helper
   folder = options.dir?.path() else io.temp_folder()
   match options.command {
-    :replay(file) =>
-      replay(file.path(), Setup { program: options.helper, folder, shows_errors: true })
+    :run(run_options) => run(run_options, Setup { program, folder, shows_errors: false })
+    :replay(file) => replay(file.path(), Setup { program, folder, shows_errors: true })
   }
 }
 
-fn give_up(message: Str) -> u8 {
+fn describe(problem: NoVerdict, program: cli.Setting) -> Text {
+  match problem {
+    :not_ready(client, why) => "{program.text()} didn't start as client {client}: {why}"
+    :interrupted => "interrupted"
+  }
+}
+
+fn complain(message: Str) {
   // A signal makes whatever was in progress fail, which isn't worth reporting.
   if not tasks.is_canceled() { io.print_error("locktest: {message}") }
-
-  2
 }
 
 fn main() -> u8 {
   options = cli.read<Options>("locktest") catch e { return cli.report(e) }
   (exit_code, received) = sockets.until_signal([:int, :term, :hup], 5s, () => {
     perform(options) catch e {
-      give_up(match e {
+      complain(match e {
         io.Error(error) => error.unquoted()
         BadLine(bad) => "line {bad.number}: {bad.problem.message}"
-        NoVerdict(:not_ready(client, why)) =>
-          "{options.helper.text()} didn't start as client {client}: {why}"
-        NoVerdict(:interrupted) => "interrupted"
+        NoVerdict(problem) => describe(problem, options.helper)
       })
+
+      2
     }
   })
 

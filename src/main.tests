@@ -2,7 +2,7 @@
 import io
 import tasks
 import unix
-import server/scenarios { CommandResult, run_command, write_file }
+import server/scenarios { CommandResult, read_file, run_command, write_file }
 import ./runner/fake_library { FakeLibrary, Library }
 
 fn print(text: Str) {
@@ -112,5 +112,68 @@ test "there's no verdict without a script, a folder and a helper that starts" wi
       exit_code: 2,
       stderr: "locktest: mute didn't start as client 0: it didn't say `ready ID` within 5s\n",
     }
+  })
+}
+
+const small_run = "run --helper good --clients 3 --steps 30 --bytes 8"
+
+fn saved_text(path: Str) -> Text { read_file(path) else panic("{path} wasn't saved") }
+
+test "a correct library passes, and the number of jobs changes nothing" with scenarios {
+  with_tool(() => {
+    result = run_command("{small_run} --seed 1 --scripts 5 --jobs {each(1, 2, 9)}")
+    expected = """
+      running 5 scripts from seed 1
+      passed: 150 steps; blocked requests: 11 granted, 2 timed out, 0 deadlocked
+
+      """
+    expect result == CommandResult { stdout: expected }
+    expect read_file("failures/seed-1.txt") is none
+  })
+}
+
+test "the earliest seed's failure is saved, and fails again"
+    with Library = FakeLibrary { bug: :ignores_readers }, scenarios {
+  with_tool(() => {
+    result = run_command("{small_run} --seed 1 --timeout 700")
+    expect result.exit_code == 1 and result.stdout.contains("seed 1 failed")
+    expect result.stdout.ends_with("saved in failures/seed-1.txt\n")
+
+    saved = reproducer.parse(saved_text("failures/seed-1.txt"))
+    expect saved.seed == 1 and saved.timeout == 700
+    expect run_command("replay failures/seed-1.txt --helper good").exit_code == 1
+  })
+}
+
+test "runs that save the same seed at once each keep their own file" with scenarios {
+  with_tool(() => {
+    _ = simulate(
+      only: [],
+      () => tasks.map(
+        ["crashes", "babbles"],
+        helper => run_command(
+          "run --helper {helper} --seed 5 --scripts 1 --clients 1 --steps 1 --out kept"
+        ),
+      ),
+    )
+    both = saved_text("kept/seed-5.txt") + saved_text("kept/seed-5-2.txt")
+    expect both.contains("exited with 3") and both.contains("a line of over")
+  })
+}
+
+test "a failure that can't be saved is still reported, with its seed" with scenarios {
+  with_tool(() => {
+    write_file("failures", "in the way")
+    result = run_command("run --helper crashes --seed 5")
+    expect result.exit_code == 1 and result.stdout.contains("seed 5 failed")
+    expect result.stderr.starts_with("locktest: failures")
+  })
+}
+
+test "an option that's out of range is refused" with scenarios {
+  with_tool(() => {
+    option = each("clients", "steps", "bytes", "wait", "timeout", "jobs", "scripts")
+    result = run_command("run --helper good --{option} 0")
+    expect result.exit_code == 2 and result.stderr.contains("--{option}")
   })
 }
