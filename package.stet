@@ -3,6 +3,7 @@ stet 55 sha384:26ddffcae810c9e652173bd82c143449b901fbec22662ef3d37be99e9c436ea6b
 folder src/model trusted
 folder src/script trusted
 folder src/runner trusted
+folder src/shrinker trusted
 
 limits src/main.stet
   may read args

@@ -1,0 +1,88 @@
+import ../model/locks { Locks }
+import ../runner/referee { Waits }
+import ../runner/violations { Violation }
+import ../script/generator { Shape }
+
+// When a script fails its replay.
+type Rule =
+  | two_clients_overlap
+  | reaches_past(Int)
+  | always
+  | never_again
+  | reliable_down_to(Int)
+  | different_below(Int)
+  | cannot_start
+
+type Judge { rule: Rule, plays: Map<Text, Int> = Map() }
+
+fn failure_of(fault: Fault, script: Script) -> Failure {
+  violation = Violation { fault, client: 0, step: none }
+  Failure { violation, evidence: none, locks: Locks.new(1), steps_used: script.steps.size }
+}
+
+fn has_overlap(script: Script) -> Bool {
+  script.steps.any(
+    a => script.steps.any(
+      b => a.client != b.client and a.request.range().overlaps(b.request.range())
+    )
+  )
+}
+
+Judge is Replays {
+  fn play(edit self, script: Script) -> Replays.play {
+    key = "{script}"
+    @plays.increment(key)
+    plays = @plays.get(key) else panic("it was just counted")
+    does_fail = match @rule {
+      :two_clients_overlap => has_overlap(script)
+      :reaches_past(offset) => script.steps.any(step => step.request.range().end > offset)
+      :always => true
+      :never_again => false
+      :reliable_down_to(size) => script.steps.size >= size or plays <= replays_to_keep
+      :different_below(size) => {
+        if script.steps.size < size { return :ran(:failed(failure_of(:no_reply, script))) }
+        true
+      }
+      :cannot_start => return :no_verdict("no helper")
+    }
+
+    :ran(if does_fail { :failed(failure_of(:bad_reply, script)) } else { :passed(0, Waits {}) })
+  }
+}
+
+fn shrunk(seed: u64, rule: Rule) -> Script? {
+  script = generator.generate(seed, Shape { clients: 5, steps: 40, bytes: 1 << 40, wait: 100 })
+  with Replays = Judge { rule } {
+    shrink(Failing { script, failure: failure_of(:bad_reply, script) })?.script
+  }
+}
+
+test "a script shrinks to the steps that matter, with small numbers and no waits" (seed: u64) {
+  script = shrunk(seed, :two_clients_overlap) else panic("it fails reliably")
+  expect has_overlap(script)
+    and script.clients == 2
+    and script.steps.map(step => step.client) == [0, 1]
+  expect script.steps.all(step => step.request.wait() is none and step.request.range().end <= 3)
+}
+
+test "a large offset stays if the failure needs it" {
+  script = shrunk(1, :reaches_past(1 << 32)) else panic("it fails reliably")
+  expect script.steps is [step]
+    and step.request.range().end > 1 << 32
+    and step.request.range().size() == 1
+}
+
+test "one step is always left, so that the script can be saved and read" {
+  expect shrunk(1, :always)?.steps.size == 1
+}
+
+test "a script that failed only by luck is given up for the last reliable one" {
+  expect shrunk(1, :reliable_down_to(10))?.steps.size == 10
+  expect shrunk(1, :never_again) is none
+}
+
+test "one fault isn't traded for another" { expect shrunk(1, :different_below(7))?.steps.size == 7 }
+
+test "a replay with no verdict stops the shrinking" {
+  expect shrunk(1, :cannot_start) fails Stopped { why: "no helper" }
+}

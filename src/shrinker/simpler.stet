@@ -1,0 +1,74 @@
+// Ways to make a script simpler. None adds anything, and each runs out, so shrinking ends.
+import ../model/holdings { Lock, Range }
+import ../model/locks { Client }
+import ../script/steps { Request, Script, Step }
+
+pub fn without_steps(script: Script, start: Size, end: Size) -> Script {
+  Script { ..script, steps: script.steps[..start] + script.steps[end..] }
+}
+
+pub fn with_request(script: Script, position: Size, request: Request) -> Script {
+  var changed = copy script.steps
+  changed[position].request = request
+  Script { ..script, steps: changed }
+}
+
+// Drops the clients that have no steps, and numbers the rest in the order that they appear.
+pub fn with_fewer_clients(script: Script) -> Script {
+  require not script.steps.is_empty()
+
+  var numbers = Map<Client, Client>(), renumbered = List<Step>()
+  for step in script.steps {
+    next = numbers.size
+    renumbered.push(Step { ..step, client: numbers.get_or_insert(step.client, next) })
+  }
+
+  Script { clients: numbers.size, steps: renumbered }
+}
+
+// Replaces each offset by its rank, so the same ranges overlap and the same ones touch.
+pub fn with_small_offsets(script: Script) -> Script {
+  var edges = script.steps.flat_map(step => [step.request.range().start, step.request.range().end])
+  edges.sort()
+  edges.dedup()
+  moved = script.steps.map(step => {
+    range = step.request.range()
+    start = edges.partition_point(edge => edge < range.start)
+    end = edges.partition_point(edge => edge < range.end)
+    Step { ..step, request: with_range(step.request, Range { start, end }) }
+  })
+
+  Script { ..script, steps: moved }
+}
+
+// Requests to try in place of this one: with no wait, as a plain lock, or on part of its range.
+pub fn requests(request: Request) -> List<Request> {
+  var found = List<Request>()
+  match request {
+    :lock(lock, some(_)) => found.push(:lock(lock, none))
+    :upgrade(range, wait) => {
+      if wait is not none { found.push(:upgrade(range, none)) }
+      found.push(:lock(Lock { mode: :exclusive, range }, wait))
+    }
+    :lock(_, none) | :unlock(_) | :query(_) => {}
+  }
+
+  Range { start, end } = request.range()
+  if end - start > 1 {
+    middle = start + (end - start) / 2
+    for (from, to) in [(start, start + 1), (end - 1, end), (start, middle), (middle, end)] {
+      found.push_unique(with_range(request, Range { start: from, end: to }))
+    }
+  }
+
+  found
+}
+
+fn with_range(request: Request, range: Range) -> Request {
+  match request {
+    :lock(lock, wait) => :lock(Lock { ..lock, range }, wait)
+    :upgrade(_, wait) => :upgrade(range, wait)
+    :unlock(_) => :unlock(range)
+    :query(lock) => :query(Lock { ..lock, range })
+  }
+}
