@@ -30,6 +30,13 @@ pub fn play(setup: Setup, script: Script, timeout: Millis) -> Outcome {
   })
 }
 
+pub fn describe_problem(problem: NoVerdict, program: cli.Setting) -> Text {
+  match problem {
+    :not_ready(client, why) => "{program.text()} didn't start as client {client}: {why}"
+    :interrupted => "interrupted"
+  }
+}
+
 // Dropping this kills the processes that are left.
 type Helpers {
   processes: Children<Client>,

@@ -13,6 +13,7 @@ import ./script/generator { Count, Shape }
 import ./script/reproducer { BadLine }
 import ./script/steps { ClientCount, Millis }
 import ./search { Search }
+import ./shrinker/shrinker { Stopped }
 
 // Checks a byte-range locking library against a model.
 data Options {
@@ -22,7 +23,7 @@ data Options {
 }
 
 type Command =
-  | run(RunOptions)         // run random scripts, and save the first that fails
+  | run(RunOptions)         // run random scripts, and shrink and save the first that fails
   | replay(file: cli.File)  // run a saved script, and show each step
 
 data RunOptions {
@@ -63,7 +64,13 @@ fn run(options: RunOptions, setup: Setup) -> u8 {
   found = plan.find_failure() else return 0
 
   // The library has failed, whatever goes wrong from here on.
-  plan.save_failure(found, options.out?.path() else "failures") catch e { complain(e.unquoted()) }
+  plan.save_and_shrink(found, options.out?.path() else "failures") catch e {
+    complain(match e {
+      io.Error(error) => error.unquoted()
+      Stopped(stopped) => "shrinking stopped: {stopped.why}"
+    })
+  }
+
   1
 }
 
@@ -91,13 +98,6 @@ fn perform(options: Options) -> u8 {
   }
 }
 
-fn describe(problem: NoVerdict, program: cli.Setting) -> Text {
-  match problem {
-    :not_ready(client, why) => "{program.text()} didn't start as client {client}: {why}"
-    :interrupted => "interrupted"
-  }
-}
-
 fn complain(message: Str) {
   // A signal makes whatever was in progress fail, which isn't worth reporting.
   if not tasks.is_canceled() { io.print_error("locktest: {message}") }
@@ -110,7 +110,7 @@ fn main() -> u8 {
       complain(match e {
         io.Error(error) => error.unquoted()
         BadLine(bad) => "line {bad.number}: {bad.problem.message}"
-        NoVerdict(problem) => describe(problem, options.helper)
+        NoVerdict(problem) => helpers.describe_problem(problem, options.helper)
       })
 
       2

@@ -2,11 +2,16 @@
 import io
 import tasks
 import unix
-import server/scenarios { CommandResult, read_file, run_command, write_file }
-import ./runner/fake_library { FakeLibrary, Library }
+import server/scenarios { CommandResult, read_file, run_command, start_command, wait, write_file }
+import ./runner/fake_library { Bug, FakeLibrary, Library }
 
 fn print(text: Str) {
   io.write_stdout(text) catch _ {}
+}
+
+fn is_first_start() -> Bool {
+  io.save_new("/tmp/started", "") catch _ { return false }
+  true
 }
 
 // A helper's name says how it behaves. Any that isn't listed is a good one.
@@ -14,6 +19,7 @@ fn helper_main(name: Str) -> u8 {
   process = fake_library.Process { file: "{Env.args()[0]}", id: unix.Process.pid() }
   if name == "mute" { _ = tasks.sleep(forever) }
   print("ready {process.id}\n")
+  if name == "crashes-once" and is_first_start() { return 3 }
   io.each_stdin_line(line => match name {
     "crashes" => fail io.error("records", :denied)
     "hangs" => _ = tasks.sleep(forever)
@@ -137,7 +143,7 @@ test "the earliest seed's failure is saved, and fails again"
   with_tool(() => {
     result = run_command("{small_run} --seed 1 --timeout 700")
     expect result.exit_code == 1 and result.stdout.contains("seed 1 failed")
-    expect result.stdout.ends_with("saved in failures/seed-1.txt\n")
+    expect result.stdout.ends_with("in failures/seed-1.txt:\n\n{saved_text("failures/seed-1.txt")}")
 
     saved = reproducer.parse(saved_text("failures/seed-1.txt"))
     expect saved.seed == 1 and saved.timeout == 700
@@ -175,5 +181,35 @@ test "an option that's out of range is refused" with scenarios {
     option = each("clients", "steps", "bytes", "wait", "timeout", "jobs", "scripts")
     result = run_command("run --helper good --{option} 0")
     expect result.exit_code == 2 and result.stderr.contains("--{option}")
+  })
+}
+
+test "each bug shrinks to a few steps, which fail again"
+    with Library = FakeLibrary { bug: each(Bug.all) }, scenarios {
+  with_tool(() => {
+    result = run_command("{small_run} --seed 1 --jobs 1")
+    path = result.stdout.words().first_where(word => word.ends_with(".txt:"))?.trim_suffix(":")
+      else panic("nothing was shrunk")
+    expect result.exit_code == 1 and reproducer.parse(saved_text(path)).script.steps.size <= 6
+    expect run_command("replay {path} --helper good").exit_code == 1
+  })
+}
+
+test "Ctrl-C during shrinking leaves the whole script saved" with scenarios {
+  with_tool(() => {
+    tool = start_command("run --helper hangs --seed 5 --scripts 1")
+    wait(7s)
+    tool.signal(:int)
+    expect tool.wait_for_exit(1s) == 130
+    expect reproducer.parse(saved_text("failures/seed-5.txt")).script.steps.size == 100
+  })
+}
+
+test "a failure that doesn't repeat is saved whole, and said to be" with scenarios {
+  with_tool(() => {
+    result =
+      run_command("run --helper crashes-once --seed 5 --scripts 1 --clients 1 --steps 4 --bytes 8")
+    expect result.exit_code == 1 and result.stdout.contains("not shrunk")
+    expect reproducer.parse(saved_text("failures/seed-5.txt")).script.steps.size == 4
   })
 }

@@ -1,13 +1,15 @@
-// The `run` command: tries one seed after another, and saves the first script that fails.
+// The `run` command: tries one seed after another, and saves and shrinks the first script that
+// fails.
 import io
 import tasks
 import ./helpers { Setup }
 import ./report { say }
 import ./runner/referee { Waits }
-import ./runner/runner { Failure, NoTrace, Outcome, Trace }
+import ./runner/runner { NoTrace, NoVerdict, Outcome, Trace }
 import ./script/generator { Count, Shape }
 import ./script/reproducer { Reproducer }
 import ./script/steps { Millis, Script }
+import ./shrinker/shrinker { Failing, Replays }
 
 // The scripts' seeds count up from `first_seed`, and `jobs` of them run at once.
 pub data Search {
@@ -19,7 +21,7 @@ pub data Search {
   timeout: Millis,
 }
 
-pub data Found { seed: u64, script: Script, failure: Failure }
+pub data Found { seed: u64, failing: Failing }
 
 // Returns the earliest seed's failure, whichever job meets its own first.
 pub fn Search.find_failure(self) -> Found? {
@@ -28,14 +30,14 @@ pub fn Search.find_failure(self) -> Found? {
   while totals.scripts < @scripts {
     size = min(@jobs, @scripts - totals.scripts)
     seeds = List.filled_by(size, offset => @first_seed +% u64(totals.scripts + offset))
-    outcomes = tasks.map(seeds, seed => @play(generator.generate(seed, @shape)))
+    scripts = seeds.map(seed => generator.generate(seed, @shape))
+    outcomes = tasks.map(scripts, script => @play(script))
     for at, outcome in outcomes {
       match outcome {
         :passed(steps_sent, waits) => totals.add(steps_sent, waits)
         :failed(failure) => return Found {
           seed: seeds[at],
-          script: generator.generate(seeds[at], @shape),
-          failure,
+          failing: Failing { script: scripts[at], failure },
         }
       }
     }
@@ -64,19 +66,46 @@ fn Totals.summary(self) -> Text {
   "passed: {@steps.with_noun("step", "steps")}; blocked requests: {waits}"
 }
 
-pub fn Search.save_failure(self, found: Found, folder: Path) {
-  say("seed {found.seed} failed: {report.explain(found.failure, found.script)}")
-  name = save_beside_others(folder, found.seed, @reproducer_text(found))
-  say("saved in {folder.display()}/{name}")
+// The whole script is saved first, so that it isn't lost if shrinking is interrupted.
+pub fn Search.save_and_shrink(self, found: Found, folder: Path) {
+  Found { seed, failing } = found
+  say("seed {seed} failed: {report.explain(failing.failure, failing.script)}")
+  name = save_beside_others(folder, seed, @reproducer_text(seed, failing))
+  file: Path = "{folder}/{name}"
+  say("saved in {file.display()}, and shrinking")
+
+  shrunk = with Replays = Replayer { search: self } { shrinker.shrink(failing) }
+  some(shortest) =
+    shrunk else return say("not shrunk, because it doesn't fail that way on every replay")
+
+  text = @reproducer_text(seed, shortest)
+  io.save(file, text)
+  say(
+    "shrunk to {shortest.script.steps.size.with_noun("step", "steps")} in {file.display()}:\n\n{text}"
+  )
 }
 
-fn Search.reproducer_text(self, found: Found) -> Text {
+type Replayer { search: Search }
+
+Replayer is Replays {
+  fn play(self, script: Script) -> Replays.play {
+    :ran(@search.play(script) catch e {
+      return :no_verdict(match e {
+        io.Error(error) => error.unquoted()
+        NoVerdict(problem) => helpers.describe_problem(problem, @search.setup.program)
+      })
+    })
+  }
+}
+
+fn Search.reproducer_text(self, seed: u64, failing: Failing) -> Text {
   Shape { clients, steps: step_count, bytes, wait } = @shape
+  options = "--clients {clients} --steps {step_count} --bytes {bytes} --wait {wait}"
   comment = """
-    Failed: {report.explain(found.failure, found.script)}
-    From: locktest run --seed {found.seed} --scripts 1 --clients {clients} --steps {step_count} --bytes {bytes} --wait {wait}
+    Failed: {report.explain(failing.failure, failing.script)}
+    Generated by: --seed {seed} --scripts 1 {options}
     """
-  Reproducer { seed: found.seed, timeout: @timeout, script: found.script }.text(comment)
+  Reproducer { seed, timeout: @timeout, script: failing.script }.text(comment)
 }
 
 // Returns the new file's name. A seed can fail in different ways, so an older file is never
