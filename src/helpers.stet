@@ -25,8 +25,17 @@ pub fn play(setup: Setup, script: Script, timeout: Millis) -> Outcome {
     io.save(file, "", durable: false)
 
     var helpers = Helpers { processes: Children<Client>.new(max_line_bytes) }
-    for client in 0..script.clients { helpers.start(client, setup, file) }
-    with Clients = take helpers { runner.run(script, Duration.from_ms(timeout)) }
+    outcome = {
+      for client in 0..script.clients { helpers.start(client, setup, file) }
+      with Clients = edit helpers { runner.run(script, Duration.from_ms(timeout)) }
+    } catch problem {
+      helpers.processes.stop_all()
+      fail problem
+    }
+
+    // Dropping them would kill them too, but wouldn't wait until they had gone.
+    helpers.processes.stop_all()
+    outcome
   })
 }
 
@@ -37,7 +46,6 @@ pub fn describe_problem(problem: NoVerdict, program: cli.Setting) -> Text {
   }
 }
 
-// Dropping this kills the processes that are left.
 type Helpers {
   processes: Children<Client>,
   outputs: List<LineReader> = [],
