@@ -1,0 +1,23 @@
+// Linked with the sample helper by --wrap=fcntl, this gives it the bug that $BUG names.
+#include <fcntl.h>
+#include <stdlib.h>
+#include <string.h>
+#include <unistd.h>
+
+int __real_fcntl(int file, int command, ...);
+
+static int has_bug(const char *name) { return strcmp(getenv("BUG"), name) == 0; }
+
+int __wrap_fcntl(int file, int command, struct flock *range) {
+  int is_unlock = range->l_type == F_UNLCK;
+  if (has_bug("short-unlock") && is_unlock && range->l_len > 1) range->l_len -= 1;
+  if (has_bug("32-bit-offsets")) range->l_start &= 0xffffffff;
+  if (has_bug("weak-exclusive") && command != F_GETLK && !is_unlock) range->l_type = F_RDLCK;
+  if (has_bug("never-wakes") && command == F_SETLKW)
+    return __real_fcntl(file, F_SETLK, range) == 0 ? 0 : pause();
+  if (has_bug("crashes") && is_unlock) _exit(9);
+
+  int result = __real_fcntl(file, command, range);
+  if (has_bug("names-itself") && command == F_GETLK) range->l_pid = getpid();
+  return result;
+}

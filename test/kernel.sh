@@ -1,0 +1,34 @@
+#!/bin/sh
+# Runs the built program against the kernel's own record locks, which have to pass.
+set -eu
+cc -Wall -Wextra -Werror -o helper "$(dirname "$0")/../sample/posix_helper.c"
+mkdir locks
+
+# Each way for a wait to end has to have come up.
+"$PROGRAM" run --helper ./helper --dir locks --seed 1 --scripts 60 --jobs 8 > out
+grep -Eq '^passed: .* [1-9][0-9]* granted, [1-9][0-9]* timed out, [1-9][0-9]* deadlocked' out
+
+# Many processes, the largest offsets, and waits so short that they race with everything.
+"$PROGRAM" run --helper ./helper --dir locks --seed 1 --scripts 1 --clients 200 --steps 2000
+"$PROGRAM" run --helper ./helper --dir locks --seed 1 --scripts 8 --bytes 9223372036854775807
+"$PROGRAM" run --helper ./helper --dir locks --seed 1 --scripts 40 --jobs 20 --wait 2 --bytes 4
+
+# A signal leaves no helper running, and no file behind.
+cat > noted <<'END'
+#!/bin/sh
+echo $$ >> pids
+exec ./helper "$1"
+END
+chmod +x noted
+"$PROGRAM" run --helper ./noted --dir locks --scripts 1000 > out &
+tester=$!
+for _ in $(seq 300); do [ -s pids ] || sleep 0.1; done
+kill "$tester"
+code=0
+wait "$tester" || code=$?
+[ "$code" = 143 ]
+for pid in $(cat pids); do
+  if kill -0 "$pid" 2> /dev/null; then echo "helper $pid is still running"; exit 1; fi
+done
+
+[ -z "$(ls -A locks)" ] && [ ! -e failures ]
