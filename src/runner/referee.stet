@@ -56,6 +56,7 @@ pub type Referee {
   timeout: Duration,
   calls: List<Call> = [],
 }
+  claim @ids.size == @locks.held.size
 
 // `ids` has one id for each client. A reply may take `timeout`, on top of its request's wait.
 pub fn Referee.new(take ids: List<ProcessId>, timeout: Duration) -> Referee {
@@ -68,6 +69,11 @@ pub fn Referee.has_open_requests(self) -> Bool { not @calls.is_empty() }
 // Whether the model is up to date, so that another step can be sent.
 pub fn Referee.is_settled(self) -> Bool {
   @calls.all(call => call.may_wait() and call.reply is none and call.free_since is none)
+}
+
+// Whether the client has been sent a step, and hasn't replied to it.
+spec fn Referee.is_owed_by(self, client: Client) -> Bool {
+  any call in @calls { call.client == client and call.reply is none }
 }
 
 // The position in the script of the client's open request.
@@ -83,7 +89,11 @@ pub fn Referee.should_skip(self, step: Step) -> Bool {
 
 // Call this just before sending the step, so that the helper's wait can't have begun before `now`.
 pub fn Referee.note_sent(edit self, position: Size, step: Step, now: MonotonicTime) {
-  require @is_settled() and not @is_busy(step.client)
+  proved require @is_settled() and not @is_busy(step.client)
+  proved require not @is_owed_by(step.client)
+  claim every client: Client {
+    @is_owed_by(client) == (client == step.client or (old self).is_owed_by(client))
+  }
 
   var call = Call { step: position, client: step.client, request: step.request, sent_at: now }
   if call.may_wait() {
@@ -132,6 +142,11 @@ pub fn Referee.next_deadline(self) -> (MonotonicTime, Violation)? {
 // Fails with a Violation if this reply is wrong, or shows that an earlier one was. `reply` is none
 // for a line that couldn't be read.
 pub fn Referee.note_reply(edit self, client: Client, reply: Reply?, now: MonotonicTime) {
+  // Nothing but its own reply ends the wait for a client.
+  claim every other: Client {
+    if other != client and (old self).is_owed_by(other) { @is_owed_by(other) }
+  }
+
   at = @calls.find_where(open => open.client == client and open.reply is none)
     else fail Violation { fault: :unasked_reply, client, step: none }
   call = copy @calls[at]
@@ -148,6 +163,17 @@ pub fn Referee.note_reply(edit self, client: Client, reply: Reply?, now: Monoton
 }
 
 fn Referee.judge_at_once(edit self, call: Call, reply: Reply) -> Fault? {
+  // A blocker answer is accepted exactly when the process with that id is a blocker.
+  claim if call.request is :query(wanted) and reply is :held(id) {
+    (result is none) == any named in 0..@ids.size {
+      @ids[named] == id and @locks.is_blocker(named, call.client, wanted)
+    }
+  }
+
+  claim if call.request is :query(wanted) and reply is :free {
+    (result is none) == not @locks.is_blocked(call.client, wanted)
+  }
+
   match call.request {
     :query(wanted) => @fault_in_query(call.client, wanted, reply)
     :lock(_, _) | :upgrade(_, _) => @judge_attempt(call.client, call.wanted(), reply)

@@ -46,6 +46,8 @@ pub type NoVerdict = not_ready(Client, why: Text) | interrupted
 
 // A reply may take `timeout`, on top of its request's wait. So may a client's start, and its end.
 pub fn run(script: Script, timeout: Duration) -> Outcome {
+  claim never uses Clients.send except [Game.play]
+
   var game = Game { referee: Referee.new(await_greetings(script.clients, timeout), timeout) }
   {
     for step in script.steps { game.play(step) }
@@ -104,6 +106,16 @@ type Game {
 }
 
 fn Game.play(edit self, step: Step) {
+  proved require @referee.is_settled()
+  claim if succeeds { @referee.is_settled() }
+
+  // The referee is told of each step that's sent, and it takes none for a client that's busy.
+  claim before Clients.send(client, _) {
+    last Referee.note_sent(_, _, noted, _) returned _ and noted.client == client
+  }
+
+  claim Clients.send.calls.size <= 1
+
   // Waiting for this client alone would leave the other waits about to run out, and the next few
   // steps would race with them. That would make replays differ.
   if @referee.is_busy(step.client) { @await_all_replies() }

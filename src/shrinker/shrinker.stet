@@ -21,6 +21,13 @@ pub data Stopped { why: Text }
 
 // Returns none if no script fails reliably, not even the original.
 pub fn shrink(original: Failing) -> Failing? {
+  // The last thing that was replayed is the answer, and it failed as the original did.
+  claim if succeeds and result is some(shrunk) {
+    last Replays.play(played) returned :ran(:failed(failure))
+      and played == shrunk.script
+      and failure.violation.fault == original.failure.violation.fault
+  }
+
   fault = original.failure.violation.fault
   script = original.script
   var shrinker = Shrinker { fault, best: script, kept: [script] }
