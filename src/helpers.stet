@@ -70,7 +70,9 @@ fn Helpers.start(edit self, client: Client, setup: Setup, file: Path) {
     :failed(cause) => fail NoVerdict.not_ready(client, "{cause}")
   }
 
-  if not @processes.add(client, started) { panic("each client is started once") }
+  // A library may start a daemon, which keeps the helper's streams open after the helper has ended.
+  stop = exec.StopOptions { read_after: 20ms }
+  if not @processes.add(client, started, stop: stop) { panic("each client is started once") }
   @outputs.push(LineReader.new_fail_fast(max_line_bytes))
   @errors.push([])
 }

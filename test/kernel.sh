@@ -13,6 +13,11 @@ grep -Eq '^passed: .* [1-9][0-9]* granted, [1-9][0-9]* timed out, [1-9][0-9]* de
 "$PROGRAM" run --helper ./helper --dir locks --seed 1 --scripts 8 --bytes 9223372036854775807
 "$PROGRAM" run --helper ./helper --dir locks --seed 1 --scripts 40 --jobs 20 --wait 2 --bytes 4
 
+# A helper has ended even if something that it started still has its streams.
+printf '#!/bin/sh\nsleep 3 &\nexec ./helper "$1"\n' > forks
+chmod +x forks
+"$PROGRAM" run --helper ./forks --dir locks --seed 1 --scripts 1 --clients 2 --steps 5 --timeout 2000
+
 # A signal leaves no helper running, and no file behind.
 cat > noted <<'END'
 #!/bin/sh
