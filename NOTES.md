@@ -6,18 +6,48 @@
 - **Which rules does the library follow?** The model takes POSIX's. A process never conflicts with
   itself, so it's never its own blocker, and a new lock replaces what it held on those bytes. Only
   held locks block, so a library that refuses a request because another is queued fails.
-- **What is an upgrade?** Here it makes part of a shared lock exclusive, in one step. The client keeps
-  the shared lock while it waits, and if it's refused.
+- **What is an upgrade?** Here it makes part of a shared lock exclusive, in one step. The client
+  keeps the shared lock while it waits, and if it's refused.
+- **Should requests that don't wait race with each other?** Here they don't, so that failures
+  replay. One new step runs at a time, beside any number of blocked requests. So a bug that needs
+  two new requests inside the library at the same instant isn't looked for.
 - **How exact can a replay be?** It sends the same steps in the same order. Which of several waiters
-  wins is still the library's choice, so a failure that depends on that may not repeat.
+  wins is still the library's choice, and waits run on the real clock, so a failure that depends on
+  either may not repeat.
 
 ## Rules that must always hold
-1. After every step, the model's ranges for one process never overlap each other, and adjacent ranges
-   of the same mode are merged.
+1. After every step, the model's ranges for one process never overlap each other, and adjacent
+   ranges of the same mode are merged.
 2. A blocker answer is accepted exactly when the named process holds a range that overlaps the query
    in a conflicting mode.
 3. A shrunk script still fails when replayed.
 4. No client is sent a step before its previous reply has arrived or timed out.
-5. A library that lets two processes hold conflicting locks never passes the script where it did.
-6. A correct library isn't blamed for the order in which replies arrive, or for which waiter it picks.
+5. The model never lets two processes hold conflicting locks, so a grant that would is a failure.
+6. A correct library isn't blamed for the order in which replies arrive, or for which waiter it
+   picks.
 7. A failure is saved with its seed, and the same seed and options always give the same script.
+
+## Other rules
+- A reply is late once `--timeout` has passed, on top of its request's wait, and that ends the
+  script. A helper gets the same time to start, and to exit.
+- `timeout` is wrong if it comes more than 1 ms early, or if the lock was free for the whole second
+  half of the wait. For a library that's slow to wake, raise `--wait`.
+- `deadlock` is accepted from any request that has been in a cycle of waiters, and is never
+  required.
+- After a request that blocks, the script pauses for a fiftieth of its wait, so that it can go to
+  sleep.
+- A step for a client that's still waiting is held back until every open wait has ended.
+- An upgrade is skipped unless the model says that its client holds all of the range shared.
+- A helper fails the script if it ends early, exits with another code than 0, prints a line that
+  wasn't asked for, or prints one of over 4,096 bytes. Before every client is ready, those mean no
+  verdict.
+- `replay` shows a helper's standard error. `run` only quotes the last 2 KB, if the helper dies.
+- Scripts' seeds count up from `--seed`. A run stops at a failure, and reports the earliest seed's.
+- The whole script is saved at once, and replaced when shrinking ends. An earlier run's file is
+  never replaced, so a second failure of seed 5 goes in seed-5-2.txt.
+- A shrunk script has the original's kind of fault, and has failed at least five replays in a row.
+  If no script does, the whole one is kept. Each replay of a hang takes `--timeout`, so lower that
+  to shrink one.
+- Once a script has failed, the exit code is 1, even if it then can't be saved or shrunk.
+- In a saved file, `#` starts a comment, and `seed` and `timeout` may be left out. `seed` only
+  records where the script came from.
