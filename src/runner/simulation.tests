@@ -5,7 +5,7 @@ import tasks
 import ../model/holdings { Lock, Mode }
 import ../model/locks { Client, Locks }
 import ../script/generator { Shape }
-import ../script/steps { Script, Step }
+import ../script/steps { Millis, Script, Step }
 import ./fake_library { Bug, FakeLibrary, Library, Process, file_size }
 import ./runner { Clients, Event, Outcome, Trace }
 import ./violations { Fault }
@@ -122,13 +122,9 @@ fn has_no_conflict(model: Locks) -> Bool {
   true
 }
 
-fn play(seed: u64, lag: Duration) -> Outcome {
-  script = generator.generate(seed, Shape {
-    clients: client_count,
-    steps: 60,
-    bytes: file_size,
-    wait: 100,
-  })
+fn play(seed: u64, wait: Millis, lag: Duration) -> Outcome {
+  script =
+    generator.generate(seed, Shape { clients: client_count, steps: 60, bytes: file_size, wait })
 
   tasks.cancel_when(
     () => with Clients = FakeClients {} { runner.run(script, 1m) },
@@ -140,12 +136,12 @@ fn play(seed: u64, lag: Duration) -> Outcome {
 }
 
 // Plays the script while the simulation reorders its tasks, and watches the rules throughout.
-fn play_watched(seed: u64, lag: Duration) -> Outcome {
+fn play_watched(seed: u64, wait: Millis, lag: Duration) -> Outcome {
   always(
     () => Wires.is_in_turn()
       and Trace.model.held.all(holdings => is_tidy(holdings.locks))
       and has_no_conflict(Trace.model),
-    () => simulate(only: [], () => play(seed, lag)),
+    () => simulate(only: [], () => play(seed, wait, lag)),
   )
 }
 
@@ -153,7 +149,7 @@ with Library = FakeLibrary {}, Wires = Mail {}, Trace = Watcher {}
 
 // The longest lag is more than a whole wait, so timeouts race with everything.
 test "a correct library passes, however its replies are delayed" (seed: u64) {
-  expect play_watched(seed, each(0ms, 10ms, 150ms)) is :passed(_, _)
+  expect play_watched(seed, 100, each(0ms, 10ms, 150ms)) is :passed(_, _)
   expect not Trace.has_differed
 }
 
@@ -176,11 +172,13 @@ table faults_of(bug: Bug) -> [Fault] {
   :cries_deadlock         => [:false_deadlock]
 }
 
+// Some bugs only show while two clients wait at once, so the waits are far longer than the delays
+// that the simulation adds to each step.
 test "each bug is found within a few scripts, and the model stays sound meanwhile" {
   bug = each(Bug.all)
   for seed in 0..30 {
     with Library = FakeLibrary { bug }, Wires = Mail {}, Trace = Watcher {} {
-      if play_watched(u64(seed), 1ms) is :failed(failure) {
+      if play_watched(u64(seed), 60_000, 1ms) is :failed(failure) {
         expect faults_of(bug).has(failure.violation.fault)
         return
       }
