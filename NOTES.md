@@ -11,9 +11,10 @@
 - **Should requests that don't wait race with each other?** Here they don't, so that failures
   replay. One new step runs at a time, beside any number of blocked requests. So a bug that needs
   two new requests inside the library at the same instant isn't looked for.
-- **How exact can a replay be?** It sends the same steps in the same order. Which of several waiters
-  wins is still the library's choice, and waits run on the real clock, so a failure that depends on
-  either may not repeat.
+- **How exact can a replay be?** It sends the same steps in the same order. Which blocker is named and
+  which waiter wins are still the library's choice, and waits run on the real clock. So a failure
+  may not repeat on every play, and here a replay of a saved file makes up to 20 attempts. A script
+  that wasn't shrunk may fail too seldom even for that.
 
 ## Rules that must always hold
 1. After every step, the model's ranges for one process never overlap each other, and adjacent
@@ -45,9 +46,9 @@
 - Scripts' seeds count up from `--seed`. A run stops at a failure, and reports the earliest seed's.
 - The whole script is saved at once, and replaced when shrinking ends. An earlier run's file is
   never replaced, so a second failure of seed 5 goes in seed-5-2.txt.
-- A shrunk script has the original's kind of fault, and has failed at least five replays in a row.
-  If no script does, the whole one is kept. Each replay of a hang takes `--timeout`, so lower that
-  to shrink one.
+- A shrunk script has the original's kind of fault, and has failed at least five replays in a row,
+  each at its first attempt. If no script does, the whole one is kept. Each replay of a hang takes
+  `--timeout`, so lower that to shrink one.
 - Once a script has failed, the exit code is 1, even if it then can't be saved or shrunk.
-- In a saved file, `#` starts a comment, and `seed` and `timeout` may be left out. `seed` only
-  records where the script came from.
+- In a saved file, `#` starts a comment, and `seed`, `timeout` and `attempts` may be left out.
+  `attempts` is then 1. `seed` only records where the script came from.

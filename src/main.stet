@@ -8,9 +8,9 @@ import sockets
 import tasks
 import ./helpers { Setup }
 import ./report { Narrator, say }
-import ./runner/runner { NoVerdict, Trace }
+import ./runner/runner { Failure, NoVerdict, Trace }
 import ./script/generator { Count, Shape }
-import ./script/reproducer { BadLine }
+import ./script/reproducer { BadLine, Reproducer }
 import ./script/steps { ClientCount, Millis }
 import ./search { Search }
 import ./shrinker/shrinker { Stopped }
@@ -76,17 +76,29 @@ fn run(options: RunOptions, setup: Setup) -> u8 {
 
 fn replay(file: Path, setup: Setup) -> u8 {
   saved = reproducer.parse(io.read_text(file))
-  outcome = with Trace = Narrator.new(saved.script.clients) {
-    helpers.play(setup, saved.script, saved.timeout)
-  }
-
-  :failed(failure) = outcome else {
+  failure = play_until_failure(saved, setup) else {
     say("passed")
     return 0
   }
 
   say("failed: {report.explain(failure, saved.script)}")
   1
+}
+
+fn play_until_failure(saved: Reproducer, setup: Setup) -> Failure? {
+  for attempt in 0..saved.attempts {
+    if attempt > 0 {
+      say("no failure yet, so on to attempt {attempt + 1} of {saved.attempts}")
+    }
+
+    outcome = with Trace = Narrator.new(saved.script.clients) {
+      helpers.play(setup, saved.script, saved.timeout)
+    }
+
+    if outcome is :failed(failure) { return failure }
+  }
+
+  none
 }
 
 fn perform(options: Options) -> u8 {

@@ -90,6 +90,19 @@ test "a replay explains a failure" with Library = FakeLibrary { bug: :never_wake
   })
 }
 
+test "a replay stops at the first attempt that fails, or passes after the last" with scenarios {
+  with_tool(() => {
+    write_file("script", "clients 1\nattempts 3\n0: unlock 0 1")
+    play = "step 1, 0: unlock 0 1\n  0 says ok\n"
+    again = "no failure yet, so on to attempt"
+    expect run_command("replay script --helper good")
+      == CommandResult { stdout: "{play}{again} 2 of 3\n{play}{again} 3 of 3\n{play}passed\n" }
+
+    result = run_command("replay script --helper crashes-once")
+    expect result.exit_code == 1 and not result.stdout.contains(again)
+  })
+}
+
 test "a helper that crashes, hangs or babbles fails the script" with scenarios {
   with_tool(() => {
     (helper, reason) = each(
@@ -125,6 +138,11 @@ const small_run = "run --helper good --clients 3 --steps 30 --bytes 8"
 
 fn saved_text(path: Str) -> Text { read_file(path) else panic("{path} wasn't saved") }
 
+fn saved_path(result: CommandResult) -> Text {
+  rest = result.stdout.cut_text("\nsaved in ").1 else panic("nothing was saved")
+  rest.cut(',').0
+}
+
 test "a correct library passes, and the number of jobs changes nothing" with scenarios {
   with_tool(() => {
     result = run_command("{small_run} --seed 1 --scripts 5 --jobs {each(1, 2, 9)}")
@@ -146,7 +164,7 @@ test "the earliest seed's failure is saved, and fails again"
     expect result.stdout.ends_with("in failures/seed-1.txt:\n\n{saved_text("failures/seed-1.txt")}")
 
     saved = reproducer.parse(saved_text("failures/seed-1.txt"))
-    expect saved.seed == 1 and saved.timeout == 700
+    expect saved.seed == 1 and saved.timeout == 700 and saved.attempts == 20
     expect run_command("replay failures/seed-1.txt --helper good").exit_code == 1
   })
 }
@@ -184,14 +202,29 @@ test "an option that's out of range is refused" with scenarios {
   })
 }
 
+const steady_bugs: List<Bug> = Bug.all.filter(bug => bug != :guesses_the_blocker)
+
 test "each bug shrinks to a few steps, which fail again"
-    with Library = FakeLibrary { bug: each(Bug.all) }, scenarios {
+    with Library = FakeLibrary { bug: each(steady_bugs) }, scenarios {
   with_tool(() => {
     result = run_command("{small_run} --seed 1 --jobs 1")
     path = result.stdout.words().first_where(word => word.ends_with(".txt:"))?.trim_suffix(":")
       else panic("nothing was shrunk")
     expect result.exit_code == 1 and reproducer.parse(saved_text(path)).script.steps.size <= 6
     expect run_command("replay {path} --helper good").exit_code == 1
+  })
+}
+
+test "a script that was saved for a bug that shows by chance fails every replay"
+    with Library = FakeLibrary { bug: :guesses_the_blocker }, scenarios {
+  run_as_written()
+  with_tool(() => {
+    result = run_command("run --helper good --clients 3 --steps 12 --bytes 4 --seed {each(1, 500)}")
+    expect result.exit_code == 1
+    path = saved_path(result)
+    for _ in 0..20 {
+      expect run_command("replay {path} --helper good").exit_code == 1
+    }
   })
 }
 

@@ -11,6 +11,13 @@ import ./script/reproducer { Reproducer }
 import ./script/steps { Millis, Script }
 import ./shrinker/shrinker { Failing, Replays }
 
+// A library may choose its blockers and waiters at random, so a script may fail only some of the
+// time, and no number of failures in a row shows that it won't pass next. So the saved file asks
+// for several attempts. Whatever a script's chance p of failing, the chance that it fails the
+// shrinker's last five plays and then passes all of these is p^5 (1 - p)^20, or under 4 in a
+// million.
+const replay_attempts = 20
+
 // The scripts' seeds count up from `first_seed`, and `jobs` of them run at once.
 pub data Search {
   setup: Setup,
@@ -75,8 +82,7 @@ pub fn Search.save_and_shrink(self, found: Found, folder: Path) {
   say("saved in {file.display()}, and shrinking")
 
   shrunk = with Replays = Replayer { search: self } { shrinker.shrink(failing) }
-  some(shortest) =
-    shrunk else return say("not shrunk, because it doesn't fail that way on every replay")
+  some(shortest) = shrunk else return say("not shrunk, because it doesn't fail that way every time")
 
   text = @reproducer_text(seed, shortest)
   io.save(file, text)
@@ -105,7 +111,9 @@ fn Search.reproducer_text(self, seed: u64, failing: Failing) -> Text {
     Failed: {report.explain(failing.failure, failing.script)}
     Generated by: --seed {seed} --scripts 1 {options}
     """
-  Reproducer { seed, timeout: @timeout, script: failing.script }.text(comment)
+  Reproducer { seed, timeout: @timeout, attempts: replay_attempts, script: failing.script }.text(
+    comment
+  )
 }
 
 // Returns the new file's name. A seed can fail in different ways, so an older file is never

@@ -12,6 +12,7 @@ pub type Bug =
   | ignores_readers
   | one_byte_too_far
   | names_any_holder
+  | guesses_the_blocker
   | unlocks_everything
   | refusal_drops_the_lock
   | never_wakes
@@ -112,6 +113,11 @@ fn query(process: Process, wanted: Lock) -> Text {
   if Library.has_bug(:names_any_holder) {
     everything = Lock { mode: :exclusive, range: Range { start: 0, end: file_size } }
     return "held {Library.blockers(process, everything)[0]}"
+  }
+
+  // It's right whenever the holder that it picks happens to conflict.
+  if Library.has_bug(:guesses_the_blocker) {
+    ids = Library.blockers(process, Lock { ..wanted, mode: :exclusive })
   }
 
   "held {ids[Random.below(ids.size)]}"

@@ -165,6 +165,7 @@ table faults_of(bug: Bug) -> [Fault] {
   :ignores_readers        => signs_of_a_lost_lock
   :one_byte_too_far       => [:false_refusal, :wrong_blocker, :missed_wakeup]
   :names_any_holder       => [:wrong_blocker]
+  :guesses_the_blocker    => [:wrong_blocker]
   :unlocks_everything     => signs_of_a_lost_lock
   :refusal_drops_the_lock => signs_of_a_lost_lock
   :never_wakes            => [:missed_wakeup]
