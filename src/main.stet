@@ -86,6 +86,15 @@ fn replay(file: Path, setup: Setup) -> u8 {
 }
 
 fn play_until_failure(saved: Reproducer, setup: Setup) -> Failure? {
+  // It plays just what was saved, and finds nothing only if every attempt was made and passed.
+  claim before helpers.play(_, script, timeout) {
+    script == saved.script and timeout == saved.timeout
+  }
+
+  claim if succeeds and result is none {
+    helpers.play.calls.size == saved.attempts and helpers.play never returned :failed(_)
+  }
+
   for attempt in 0..saved.attempts {
     if attempt > 0 {
       say("no failure yet, so on to attempt {attempt + 1} of {saved.attempts}")

@@ -75,6 +75,18 @@ fn Totals.summary(self) -> Text {
 
 // The whole script is saved first, so that it isn't lost if shrinking is interrupted.
 pub fn Search.save_and_shrink(self, found: Found, folder: Path) {
+  // What's written out is the script that was found, or the shrinker's answer for it.
+  claim before Search.reproducer_text(_, seed, written) {
+    seed == found.seed
+      and if shrinker.shrink called {
+        last shrinker.shrink(original) returned some(shortest)
+          and original == found.failing
+          and written == shortest
+      } else {
+        written == found.failing
+      }
+  }
+
   Found { seed, failing } = found
   say("seed {seed} failed: {report.explain(failing.failure, failing.script)}")
   name = save_beside_others(folder, seed, @reproducer_text(seed, failing))
@@ -95,6 +107,14 @@ type Replayer { search: Search }
 
 Replayer is Replays {
   fn play(self, script: Script) -> Replays.play {
+    // The outcome is that of this very script, on real helpers, with the timeout that's saved.
+    claim if result is :ran(outcome) {
+      last helpers.play(_, played, timeout) returned real
+        and played == script
+        and timeout == @search.timeout
+        and real == outcome
+    }
+
     :ran(@search.play(script) catch e {
       return :no_verdict(match e {
         io.Error(error) => error.unquoted()

@@ -21,12 +21,18 @@ pub data Stopped { why: Text }
 
 // Returns none if no script fails reliably, not even the original.
 pub fn shrink(original: Failing) -> Failing? {
-  // The last thing that was replayed is the answer, and it failed as the original did.
+  // The last five things that were replayed are the answer, and each failed as the original did.
   claim if succeeds and result is some(shrunk) {
-    last Replays.play(played) returned :ran(:failed(failure))
-      and played == shrunk.script
-      and failure.violation.fault == original.failure.violation.fault
+    ends_in_failures(Replays.play.calls, 5, shrunk.script, original.failure.violation.fault)
   }
+
+  // The failure that's reported is the last of those.
+  claim if succeeds and result is some(shrunk) {
+    last Replays.play returned :ran(:failed(failure)) and failure == shrunk.failure
+  }
+
+  // It only gives up if a replay has passed, or has had another fault.
+  claim if succeeds and result is none { has_missed(original.failure.violation.fault) }
 
   fault = original.failure.violation.fault
   script = original.script
@@ -50,6 +56,26 @@ pub fn shrink(original: Failing) -> Failing? {
   }
 
   none
+}
+
+// Whether each of the last `count` plays was of this script, and had this fault.
+spec fn ends_in_failures(
+  plays: [CallOf<Replays.play>],
+  count: Int,
+  script: Script,
+  fault: Fault,
+) -> Bool {
+  0 <= count <= plays.size and every at in plays.size - count..plays.size {
+    plays[at].args.script == script
+      and plays[at].result is some(:ran(:failed(failure)))
+      and failure.violation.fault == fault
+  }
+}
+
+spec fn has_missed(fault: Fault) -> Bool {
+  any Replays.play(_) returned :ran(outcome) {
+    not (outcome is :failed(failure) and failure.violation.fault == fault)
+  }
 }
 
 // `kept` has each script that has been the best, oldest first.
@@ -86,8 +112,20 @@ fn Shrinker.simplify_requests(edit self) {
 
 // Returns the last failure, if each of that many replays had this fault.
 fn fails_each_time(script: Script, fault: Fault, times: Int) -> Failure? {
+  claim if succeeds and result is not none {
+    ends_in_failures(Replays.play.calls, times, script, fault)
+  }
+
+  claim if succeeds and result is some(latest) {
+    last Replays.play returned :ran(:failed(failure)) and failure == latest
+  }
+
+  claim if succeeds and result is none and times > 0 { has_missed(fault) }
+
   var latest: Failure? = none
-  for _ in 0..times {
+  for done in 0..times {
+    invariant ends_in_failures(Replays.play.calls, done, script, fault)
+
     :failed(failure) = replay(script) else return none
     if failure.violation.fault != fault { return none }
     latest = failure

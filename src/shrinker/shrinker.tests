@@ -10,6 +10,7 @@ type Rule =
   | always
   | never_again
   | reliable_down_to(Int)
+  | only_at_first(plays: Int)
   | different_below(Int)
   | cannot_start
 
@@ -39,6 +40,7 @@ Judge is Replays {
       :always => true
       :never_again => false
       :reliable_down_to(size) => script.steps.size >= size or plays <= replays_to_keep
+      :only_at_first(most) => plays <= most
       :different_below(size) => {
         if script.steps.size < size { return :ran(:failed(failure_of(:no_reply, script))) }
         true
@@ -79,6 +81,14 @@ test "one step is always left, so that the script can be saved and read" {
 test "a script that failed only by luck is given up for the last reliable one" {
   expect shrunk(1, :reliable_down_to(10))?.steps.size == 10
   expect shrunk(1, :never_again) is none
+}
+
+test "the answer has to fail five more times after the three that got it kept" {
+  expect shrunk(1, :only_at_first(3 + 5))?.steps.size == 1
+
+  // Only the original wasn't played before its last five.
+  expect shrunk(1, :only_at_first(3 + 4))?.steps.size == 40
+  expect shrunk(1, :only_at_first(4)) is none
 }
 
 test "one fault isn't traded for another" { expect shrunk(1, :different_below(7))?.steps.size == 7 }
