@@ -4,6 +4,7 @@ import tasks
 import unix
 import server/scenarios { CommandResult, read_file, run_command, start_command, wait, write_file }
 import ./runner/fake_library { Bug, FakeLibrary, Library }
+import ./script/generator
 
 fn print(text: Str) {
   io.write_stdout(text) catch _ {}
@@ -169,6 +170,53 @@ test "the earliest seed's failure is saved, and fails again"
   })
 }
 
+// Interrupts the shrinking, so that the whole script is left in the file.
+fn whole_failure(options: Str, path: Str) -> Text {
+  tool = start_command("run --helper hangs {options}")
+  wait(7s)
+  tool.signal(:int)
+  expect tool.wait_for_exit(1s) == 130
+  saved_text(path)
+}
+
+fn generating_options(saved: Str) -> Text {
+  saved.lines().filter_map(line => line.strip_prefix("# Generated by: ")).join(" ")
+}
+
+test "the options in a saved file give the whole script back" with scenarios {
+  with_tool(() => {
+    saved =
+      whole_failure("--seed 5 --clients 2 --steps 20 --bytes 7 --wait 90", "failures/seed-5.txt")
+    expect reproducer.parse(saved).script
+      == generator.generate(5, Shape { clients: 2, steps: 20, bytes: 7, wait: 90 })
+    expect whole_failure(generating_options(saved), "failures/seed-5-2.txt") == saved
+  })
+}
+
+test "a later script's failure is saved under its own seed, and keeps it when it's shrunk"
+    with Library = FakeLibrary { bug: :ignores_readers }, scenarios {
+  run_as_written()
+  with_tool(() => {
+    shape = "--clients 2 --steps 4 --bytes 7 --wait 90"
+    result = run_command("run --helper good {shape} --seed 1 --jobs {each(1, 3, 9)}")
+    expect saved_path(result) == "failures/seed-3.txt"
+    saved = saved_text(saved_path(result))
+    expect result.stdout.contains("shrunk to") and reproducer.parse(saved).seed == 3
+    expect generating_options(saved) == "--seed 3 --scripts 1 {shape}"
+    expect run_command("run --helper good {generating_options(saved)}").exit_code == 1
+  })
+}
+
+test "without --seed, a run picks one of its own, and says which" with scenarios {
+  with_tool(() => {
+    command = "run --helper crashes --scripts 1 --clients 1 --steps 1"
+    (first, second) = (run_command(command), run_command(command))
+    seed = reproducer.parse(saved_text(saved_path(first))).seed else panic("it has no seed")
+    expect first.stdout.starts_with("running 1 script from seed {seed}\n")
+    expect not second.stdout.contains("seed {seed}\n")
+  })
+}
+
 test "runs that save the same seed at once each keep their own file" with scenarios {
   with_tool(() => {
     _ = simulate(
@@ -230,11 +278,8 @@ test "a script that was saved for a bug that shows by chance fails every replay"
 
 test "Ctrl-C during shrinking leaves the whole script saved" with scenarios {
   with_tool(() => {
-    tool = start_command("run --helper hangs --seed 5 --scripts 1")
-    wait(7s)
-    tool.signal(:int)
-    expect tool.wait_for_exit(1s) == 130
-    expect reproducer.parse(saved_text("failures/seed-5.txt")).script.steps.size == 100
+    saved = whole_failure("--seed 5 --scripts 1", "failures/seed-5.txt")
+    expect reproducer.parse(saved).script.steps.size == 100
   })
 }
 

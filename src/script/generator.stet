@@ -15,7 +15,7 @@ pub type Count = Int where it >= 1
 // Every range lies in the file's first `bytes` bytes.
 pub data Shape { clients: ClientCount, steps: Count, bytes: Count, wait: Millis }
 
-pub fn generate(seed: u64, shape: Shape) -> Script {
+pub fn generate(seed: u64, shape: Shape) -> Script uses nothing {
   var rng = random.new(seed)
   edges = draw_edges(edit rng, shape)
   var generator = Generator { rng, shape, edges, expected: Locks.new(shape.clients) }

@@ -1,3 +1,6 @@
+import codec
+import sha256
+
 const usual = Shape { clients: 4, steps: 100, bytes: 32, wait: 100 }
 
 type FewClients = Int where 1 <= it <= 9
@@ -44,4 +47,17 @@ test "a seed gives the script that it always has" {
     "1: query exclusive 12 14",
     "0: lock shared 27 3 wait 100",
   ]
+}
+
+// Eight steps don't reach an upgrade, a waiter or a release, so these long scripts pin the rest.
+test "long scripts are what they always have been" {
+  var lines = List<Text>()
+  for seed in 0..10 {
+    for shape in [usual, Shape { clients: 9, steps: 300, bytes: 1 << 40, wait: 7 }] {
+      lines.append(generate(u64(seed), shape).steps.map(step => step.line()))
+    }
+  }
+
+  expect codec.hex(sha256.sha256(lines.join("\n")))
+    == "250a1816dffa11e28bf357bb8944bfcb187c1a92c08d200e0343bedd284f6cd7"
 }
