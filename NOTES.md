@@ -49,6 +49,7 @@
 - A shrunk script has the original's kind of fault, and has failed at least five replays in a row,
   each at its first attempt. If no script does, the whole one is kept. Each replay of a hang takes
   `--timeout`, so lower that to shrink one.
-- Once a script has failed, the exit code is 1, even if it then can't be saved or shrunk.
+- Once a script has failed, the exit code is 1, even if it then can't be saved or shrunk, or another
+  script that ran beside it had no verdict.
 - In a saved file, `#` starts a comment, and `seed`, `timeout` and `attempts` may be left out.
   `attempts` is then 1. `seed` only records where the script came from.

@@ -130,6 +130,7 @@ fn main() -> u8 {
     perform(options) catch e {
       complain(match e {
         io.Error(error) => error.unquoted()
+        Stopped(stopped) => stopped.why
         BadLine(bad) => "line {bad.number}: {bad.problem.message}"
         NoVerdict(problem) => helpers.describe_problem(problem, options.helper)
       })

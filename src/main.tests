@@ -19,10 +19,11 @@ fn is_first_start() -> Bool {
 fn helper_main(name: Str) -> u8 {
   process = fake_library.Process { file: "{Env.args()[0]}", id: unix.Process.pid() }
   if name == "mute" { _ = tasks.sleep(forever) }
+  if name == "starts-once" and not is_first_start() { return 4 }
   print("ready {process.id}\n")
   if name == "crashes-once" and is_first_start() { return 3 }
   io.each_stdin_line(line => match name {
-    "crashes" => fail io.error("records", :denied)
+    "crashes" | "starts-once" => fail io.error("records", :denied)
     "hangs" => _ = tasks.sleep(forever)
     "babbles" => print("x".repeat(5000))
     "stutters" => for char in "{fake_library.answer(process, line.utf8_lossy())}\r\n".chars {
@@ -239,6 +240,33 @@ test "a failure that can't be saved is still reported, with its seed" with scena
     result = run_command("run --helper crashes --seed 5")
     expect result.exit_code == 1 and result.stdout.contains("seed 5 failed")
     expect result.stderr.starts_with("locktest: failures")
+  })
+}
+
+test "a failure isn't lost when another script's helper can't start, or when shrinking's can't"
+    with scenarios {
+  with_tool(() => {
+    result = simulate(
+      only: [],
+      () => run_command("run --helper starts-once --seed 5 --clients 1 --jobs 3"),
+    )
+    expect result.exit_code == 1 and saved_text(saved_path(result)).contains("exited with 3")
+    expect result.stderr
+      == "locktest: shrinking stopped: starts-once didn't start as client 0: it exited with 4\n"
+  })
+}
+
+test "a run has no verdict if its helper can't start, or its folder is missing" with scenarios {
+  with_tool(() => {
+    (options, message) = each(
+      ("--helper mute", "mute didn't start as client 0: it didn't say `ready ID` within 5s"),
+      ("--helper good --dir absent", "absent: no such file or folder"),
+    )
+    expect run_command("run --seed 5 {options}") == CommandResult {
+      exit_code: 2,
+      stdout: "running 100 scripts from seed 5\n",
+      stderr: "locktest: {message}\n",
+    }
   })
 }
 

@@ -9,7 +9,7 @@ import ./runner/runner { NoTrace, NoVerdict, Outcome, Trace }
 import ./script/generator { Count, Shape }
 import ./script/reproducer { Reproducer }
 import ./script/steps { Millis, Script }
-import ./shrinker/shrinker { Failing, Replays }
+import ./shrinker/shrinker { Failing, Replays, Stopped }
 
 // A library may choose its blockers and waiters at random, so a script may fail only some of the
 // time, and no number of failures in a row shows that it won't pass next. So the saved file asks
@@ -30,7 +30,8 @@ pub data Search {
 
 pub data Found { seed: u64, failing: Failing }
 
-// Returns the earliest seed's failure, whichever job meets its own first.
+// Returns the earliest seed's failure, whichever job meets its own first. Fails with Stopped if a
+// script can't be run before one is found.
 pub fn Search.find_failure(self) -> Found? {
   say("running {@scripts.with_noun("script", "scripts")} from seed {@first_seed}")
   var totals = Totals {}
@@ -41,12 +42,18 @@ pub fn Search.find_failure(self) -> Found? {
     outcomes = tasks.map(scripts, script => @play(script))
     for at, outcome in outcomes {
       match outcome {
-        :passed(steps_sent, waits) => totals.add(steps_sent, waits)
-        :failed(failure) => return Found {
+        :ran(:passed(steps_sent, waits)) => totals.add(steps_sent, waits)
+        :ran(:failed(failure)) => return Found {
           seed: seeds[at],
           failing: Failing { script: scripts[at], failure },
         }
+        :no_verdict(_) => {}
       }
+    }
+
+    // A failure is a verdict, even if the script beside it couldn't be run.
+    for outcome in outcomes {
+      if outcome is :no_verdict(why) { fail Stopped { why } }
     }
   }
 
@@ -54,8 +61,16 @@ pub fn Search.find_failure(self) -> Found? {
   none
 }
 
-fn Search.play(self, script: Script) -> Outcome {
-  with Trace = NoTrace {} { helpers.play(@setup, script, @timeout) }
+type Played = ran(Outcome) | no_verdict(why: Text)
+
+// This doesn't fail, because that would cancel the other jobs.
+fn Search.play(self, script: Script) -> Played {
+  :ran(with Trace = NoTrace {} { helpers.play(@setup, script, @timeout) } catch e {
+    return :no_verdict(match e {
+      io.Error(error) => error.unquoted()
+      NoVerdict(problem) => helpers.describe_problem(problem, @setup.program)
+    })
+  })
 }
 
 type Totals { scripts: Size = 0, steps: Size = 0, waits: Waits = Waits {} }
@@ -115,12 +130,10 @@ Replayer is Replays {
         and real == outcome
     }
 
-    :ran(@search.play(script) catch e {
-      return :no_verdict(match e {
-        io.Error(error) => error.unquoted()
-        NoVerdict(problem) => helpers.describe_problem(problem, @search.setup.program)
-      })
-    })
+    match @search.play(script) {
+      :ran(outcome) => :ran(outcome)
+      :no_verdict(why) => :no_verdict(why)
+    }
   }
 }
 
