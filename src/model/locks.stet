@@ -69,7 +69,7 @@ pub fn Locks.unlock(edit self, client: Client, range: Range) {
 }
 
 // The client's `range` has the new mode, and nothing else has changed.
-spec fn Locks.is_after_setting(
+pub spec fn Locks.is_after_setting(
   self,
   before: Locks,
   client: Client,

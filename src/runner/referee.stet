@@ -57,6 +57,10 @@ pub type Referee {
   calls: List<Call> = [],
 }
   claim @ids.size == @locks.held.size
+  // No client has two open requests.
+  claim every later in 0..@calls.size {
+    every earlier in 0..later { @calls[earlier].client != @calls[later].client }
+  }
 
 // `ids` has one id for each client. A reply may take `timeout`, on top of its request's wait.
 pub fn Referee.new(take ids: List<ProcessId>, timeout: Duration) -> Referee {
@@ -74,6 +78,49 @@ pub fn Referee.is_settled(self) -> Bool {
 // Whether the client has been sent a step, and hasn't replied to it.
 spec fn Referee.is_owed_by(self, client: Client) -> Bool {
   any call in @calls { call.client == client and call.reply is none }
+}
+
+// Whether this is the request that the client owes a reply to.
+spec fn Referee.is_asked(self, client: Client, request: Request) -> Bool {
+  any call in @calls {
+    call.client == client and call.reply is none and call.request == request
+  }
+}
+
+// Whether the model agrees with this reply to a request that doesn't wait.
+spec fn Referee.agrees(self, client: Client, request: Request, reply: Reply) -> Bool {
+  match request {
+    :query(wanted) => match reply {
+      :held(id) => any named in 0..@ids.size {
+        @ids[named] == id and @locks.is_blocker(named, client, wanted)
+      }
+      else => reply is :free and not @locks.is_blocked(client, wanted)
+    }
+    :lock(wanted, _) => @agrees_on_lock(client, wanted, reply)
+    :upgrade(range, _) => @agrees_on_lock(client, Lock { mode: :exclusive, range }, reply)
+    :unlock(_) => reply is :ok
+  }
+}
+
+spec fn Referee.agrees_on_lock(self, client: Client, wanted: Lock, reply: Reply) -> Bool {
+  if @locks.is_blocked(client, wanted) { reply is :busy } else { reply is :ok }
+}
+
+// Whether `after` is `before` with the effect of this request, which it only has if it got `ok`.
+spec fn follows(
+  after: Locks,
+  before: Locks,
+  client: Client,
+  request: Request,
+  reply: Reply,
+) -> Bool {
+  match request {
+    :lock(wanted, _) if reply is :ok =>
+      after.is_after_setting(before, client, wanted.range, wanted.mode)
+    :upgrade(range, _) if reply is :ok => after.is_after_setting(before, client, range, :exclusive)
+    :unlock(range) if reply is :ok => after.is_after_setting(before, client, range, none)
+    else => after == before
+  }
 }
 
 // The position in the script of the client's open request.
@@ -94,6 +141,8 @@ pub fn Referee.note_sent(edit self, position: Size, step: Step, now: MonotonicTi
   claim every client: Client {
     @is_owed_by(client) == (client == step.client or (old self).is_owed_by(client))
   }
+
+  claim @is_asked(step.client, step.request) and @locks == old @locks
 
   var call = Call { step: position, client: step.client, request: step.request, sent_at: now }
   if call.may_wait() {
@@ -147,6 +196,28 @@ pub fn Referee.note_reply(edit self, client: Client, reply: Reply?, now: Monoton
     if other != client and (old self).is_owed_by(other) { @is_owed_by(other) }
   }
 
+  claim if succeeds { (old self).is_owed_by(client) and reply is not none }
+
+  claim every request: Request {
+    if (old self).is_asked(client, request) and request.wait() is none and reply is some(said) {
+      // The client is blamed exactly when the model disagrees with it.
+      (fails Violation(violation) and violation.client == client)
+        == not (old self).agrees(client, request, said)
+    }
+  }
+
+  // Unless a waiter's reply was kept to be judged now, nobody else is blamed, and the model changes
+  // by just this request.
+  claim every request: Request {
+    if (old self).is_asked(client, request)
+        and request.wait() is none
+        and reply is some(said)
+        and (old @calls).all(call => call.reply is none)
+        and (old self).agrees(client, request, said) {
+      succeeds and follows(@locks, old @locks, client, request, said)
+    }
+  }
+
   at = @calls.find_where(open => open.client == client and open.reply is none)
     else fail Violation { fault: :unasked_reply, client, step: none }
   call = copy @calls[at]
@@ -163,15 +234,9 @@ pub fn Referee.note_reply(edit self, client: Client, reply: Reply?, now: Monoton
 }
 
 fn Referee.judge_at_once(edit self, call: Call, reply: Reply) -> Fault? {
-  // A blocker answer is accepted exactly when the process with that id is a blocker.
-  claim if call.request is :query(wanted) and reply is :held(id) {
-    (result is none) == any named in 0..@ids.size {
-      @ids[named] == id and @locks.is_blocker(named, call.client, wanted)
-    }
-  }
-
-  claim if call.request is :query(wanted) and reply is :free {
-    (result is none) == not @locks.is_blocked(call.client, wanted)
+  claim (result is none) == (old self).agrees(call.client, call.request, reply)
+  claim if result is none {
+    follows(@locks, old @locks, call.client, call.request, reply)
   }
 
   match call.request {
@@ -221,6 +286,10 @@ fn fault_in_ending(call: Call, reply: Reply, now: MonotonicTime) -> Fault? {
 }
 
 fn Referee.judge_waiters(edit self, now: MonotonicTime) {
+  claim if fails Violation(violation) { (old self).is_busy(violation.client) }
+  claim if (old @calls).all(call => call.reply is none) { succeeds and @locks == old @locks }
+  claim every client: Client { @is_owed_by(client) == (old self).is_owed_by(client) }
+
   @apply_grants()
   for edit call in @calls {
     is_blocked = @locks.is_blocked(call.client, call.wanted())
@@ -243,6 +312,10 @@ fn Referee.judge_waiters(edit self, now: MonotonicTime) {
 // One grant can make way for another, if it turns an exclusive lock into a shared one. The order
 // needs no search: every winner still has its lock, so no right grant can block another.
 fn Referee.apply_grants(edit self) {
+  claim every call in @calls { (old @calls).has(call) }
+  claim every call in old @calls { call.reply == :ok or @calls.has(call) }
+  claim if (old @calls).all(call => call.reply is none) { @locks == old @locks }
+
   while @calls.find_where(
     call => call.reply == :ok and not @locks.is_blocked(call.client, call.wanted())
   ) is some(at) {
