@@ -48,6 +48,25 @@ pub type NoVerdict = not_ready(Client, why: Text) | interrupted
 pub fn run(script: Script, timeout: Duration) -> Outcome {
   claim never uses Clients.send except [Game.play]
 
+  // The referee is only told of a line that has just been read, and from whom it came.
+  claim before Referee.note_reply(_, client, reply, _) {
+    last Clients.next_event returned :ok(:said(speaker, line))
+      and client == speaker
+      and reply == replies.parse_reply(line)
+  }
+
+  // If it rejects one, the script fails for that reason.
+  claim every Referee.note_reply failed rejection {
+    succeeds and result is :failed(failure) and failure.violation == rejection
+  }
+
+  // A script only passes once each of its steps has been played, in order.
+  claim before Game.play(_, step) {
+    Game.play.calls.size < script.steps.size and step == script.steps[Game.play.calls.size]
+  }
+
+  claim if succeeds and result is :passed(_, _) { Game.play.calls.size == script.steps.size }
+
   var game = Game { referee: Referee.new(await_greetings(script.clients, timeout), timeout) }
   {
     for step in script.steps { game.play(step) }
@@ -115,6 +134,7 @@ fn Game.play(edit self, step: Step) {
   }
 
   claim Clients.send.calls.size <= 1
+  claim every Referee.note_reply failed rejection { fails Violation(why) and why == rejection }
 
   // Waiting for this client alone would leave the other waits about to run out, and the next few
   // steps would race with them. That would make replays differ.
@@ -140,12 +160,16 @@ fn Game.play(edit self, step: Step) {
 
 // Listens until the model is up to date, but at least until `earliest`.
 fn Game.settle(edit self, earliest: MonotonicTime) {
+  claim every Referee.note_reply failed rejection { fails Violation(why) and why == rejection }
+
   loop {
     if not @referee.is_settled() { @await_reply() } else if not @listen(earliest) { return }
   }
 }
 
 fn Game.await_all_replies(edit self) {
+  claim every Referee.note_reply failed rejection { fails Violation(why) and why == rejection }
+
   while @referee.has_open_requests() { @await_reply() }
 }
 
@@ -157,6 +181,11 @@ fn Game.await_reply(edit self) {
 
 // Handles one event, or returns false if there's none by the deadline.
 fn Game.listen(edit self, deadline: MonotonicTime) -> Bool {
+  // Each line goes to the referee, and no other reason is found to fail it.
+  claim after Clients.next_event returned :ok(:said(_, _)) {
+    Referee.note_reply.calls.size == 1 and (succeeds or Referee.note_reply failed _)
+  }
+
   match next_event(deadline) {
     :said(client, line) => @hear(client, line)
     :ended(client, _, how) => @report_death(client, how)
@@ -179,6 +208,8 @@ fn Game.report_death(edit self, client: Client, how: Str) {
 }
 
 fn Game.await_exits(edit self, clients: Size, timeout: Duration) {
+  claim every Referee.note_reply failed rejection { fails Violation(why) and why == rejection }
+
   Clients.close_inputs()
   deadline = Clock.monotonic() + timeout
   var is_running = List.filled(clients, true)
