@@ -99,6 +99,15 @@ fn Holdings.append(edit self, mode: Mode, start: Int, end: Int) {
 
 // Whether every byte of `range` is held shared. Merging has put all such bytes in one lock.
 pub fn Holdings.shares_all_of(self, range: Range) -> Bool {
+  claim result == every byte in range.start..range.end { @holds(byte, :shared) }
+
+  prove if every byte in range.start..range.end { @holds(byte, :shared) } {
+    @holds(range.start, :shared) and every lock in @locks {
+      if range.has(lock.range.end) { @holds(lock.range.end, :shared) }
+    }
+  }
+
+  prove every lock in @locks { not @holds(lock.range.end, lock.mode) }
   @locks.any(lock => {
     lock.mode is :shared and lock.range.start <= range.start and range.end <= lock.range.end
   })

@@ -131,13 +131,22 @@ pub fn Referee.open_step(self, client: Client) -> Size? {
 // An upgrade means nothing unless the client shares the range. It may not, if it lost a race or if
 // shrinking has removed its lock.
 pub fn Referee.should_skip(self, step: Step) -> Bool {
+  claim result == @upgrades_unshared_byte(step)
+
   step.request is :upgrade(range, _) and not @locks.held[step.client].shares_all_of(range)
+}
+
+pub spec fn Referee.upgrades_unshared_byte(self, step: Step) -> Bool {
+  step.request is :upgrade(range, _) and any byte in range.start..range.end {
+    not (step.client < @locks.held.size and @locks.held[step.client].holds(byte, :shared))
+  }
 }
 
 // Call this just before sending the step, so that the helper's wait can't have begun before `now`.
 pub fn Referee.note_sent(edit self, position: Size, step: Step, now: MonotonicTime) {
   proved require @is_settled() and not @is_busy(step.client)
   proved require not @is_owed_by(step.client)
+  proved require not @upgrades_unshared_byte(step)
   claim every client: Client {
     @is_owed_by(client) == (client == step.client or (old self).is_owed_by(client))
   }

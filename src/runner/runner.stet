@@ -129,11 +129,16 @@ fn Game.play(edit self, step: Step) {
   claim if succeeds { @referee.is_settled() }
 
   // The referee is told of each step that's sent, and it takes none for a client that's busy.
-  claim before Clients.send(client, _) {
-    last Referee.note_sent(_, _, noted, _) returned _ and noted.client == client
+  claim before Clients.send(client, line) {
+    last Referee.note_sent(_, _, noted, _) returned _
+      and noted == step
+      and client == step.client
+      and line == step.request.line()
   }
 
+  // The step is sent once, unless it's one to skip, and the referee takes none of those.
   claim Clients.send.calls.size <= 1
+  claim if succeeds { Clients.send called or @referee.upgrades_unshared_byte(step) }
   claim every Referee.note_reply failed rejection { fails Violation(why) and why == rejection }
 
   // Waiting for this client alone would leave the other waits about to run out, and the next few
@@ -208,6 +213,7 @@ fn Game.report_death(edit self, client: Client, how: Str) {
 }
 
 fn Game.await_exits(edit self, clients: Size, timeout: Duration) {
+  proved require not @referee.has_open_requests()
   claim every Referee.note_reply failed rejection { fails Violation(why) and why == rejection }
 
   Clients.close_inputs()
