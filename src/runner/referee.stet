@@ -75,54 +75,6 @@ pub fn Referee.is_settled(self) -> Bool {
   @calls.all(call => call.may_wait() and call.reply is none and call.free_since is none)
 }
 
-// Whether the client has been sent a step, and hasn't replied to it.
-spec fn Referee.is_owed_by(self, client: Client) -> Bool {
-  any call in @calls { call.client == client and call.reply is none }
-}
-
-// Whether this is the request that the client owes a reply to.
-spec fn Referee.is_asked(self, client: Client, request: Request) -> Bool {
-  any call in @calls {
-    call.client == client and call.reply is none and call.request == request
-  }
-}
-
-// Whether the model agrees with this reply to a request that doesn't wait.
-spec fn Referee.agrees(self, client: Client, request: Request, reply: Reply) -> Bool {
-  match request {
-    :query(wanted) => match reply {
-      :held(id) => any named in 0..@ids.size {
-        @ids[named] == id and @locks.is_blocker(named, client, wanted)
-      }
-      else => reply is :free and not @locks.is_blocked(client, wanted)
-    }
-    :lock(wanted, _) => @agrees_on_lock(client, wanted, reply)
-    :upgrade(range, _) => @agrees_on_lock(client, Lock { mode: :exclusive, range }, reply)
-    :unlock(_) => reply is :ok
-  }
-}
-
-spec fn Referee.agrees_on_lock(self, client: Client, wanted: Lock, reply: Reply) -> Bool {
-  if @locks.is_blocked(client, wanted) { reply is :busy } else { reply is :ok }
-}
-
-// Whether `after` is `before` with the effect of this request, which it only has if it got `ok`.
-spec fn follows(
-  after: Locks,
-  before: Locks,
-  client: Client,
-  request: Request,
-  reply: Reply,
-) -> Bool {
-  match request {
-    :lock(wanted, _) if reply is :ok =>
-      after.is_after_setting(before, client, wanted.range, wanted.mode)
-    :upgrade(range, _) if reply is :ok => after.is_after_setting(before, client, range, :exclusive)
-    :unlock(range) if reply is :ok => after.is_after_setting(before, client, range, none)
-    else => after == before
-  }
-}
-
 // The position in the script of the client's open request.
 pub fn Referee.open_step(self, client: Client) -> Size? {
   @calls.first_where(call => call.client == client)?.step
@@ -134,12 +86,6 @@ pub fn Referee.should_skip(self, step: Step) -> Bool {
   claim result == @upgrades_unshared_byte(step)
 
   step.request is :upgrade(range, _) and not @locks.held[step.client].shares_all_of(range)
-}
-
-pub spec fn Referee.upgrades_unshared_byte(self, step: Step) -> Bool {
-  step.request is :upgrade(range, _) and any byte in range.start..range.end {
-    not (step.client < @locks.held.size and @locks.held[step.client].holds(byte, :shared))
-  }
 }
 
 // Call this just before sending the step, so that the helper's wait can't have begun before `now`.
@@ -205,11 +151,12 @@ pub fn Referee.note_reply(edit self, client: Client, reply: Reply?, now: Monoton
     if other != client and (old self).is_owed_by(other) { @is_owed_by(other) }
   }
 
+  // A line that wasn't asked for, or couldn't be read, is never accepted.
   claim if succeeds { (old self).is_owed_by(client) and reply is not none }
 
+  // If its request doesn't wait, the client is blamed exactly when the model disagrees with it.
   claim every request: Request {
     if (old self).is_asked(client, request) and request.wait() is none and reply is some(said) {
-      // The client is blamed exactly when the model disagrees with it.
       (fails Violation(violation) and violation.client == client)
         == not (old self).agrees(client, request, said)
     }
@@ -226,6 +173,23 @@ pub fn Referee.note_reply(edit self, client: Client, reply: Reply?, now: Monoton
       succeeds and follows(@locks, old @locks, client, request, said)
     }
   }
+
+  // A waiter's `ok` is only accepted by giving it the lock in the model, where nothing conflicts.
+  claim every call in old @calls {
+    if call.may_wait() and (call.reply == :ok or (call.client == client and reply == :ok)) {
+      @is_busy(call.client) or has_lock(@locks, call)
+    }
+  }
+
+  // It's only rejected if the lock is still blocked, and no reply that's to come could free it.
+  claim if fails Violation(violation) and violation.fault is :conflicting_grant {
+    every call in @calls {
+      if call.client == violation.client and call.may_wait() { call.reply == :ok and @is_stuck() }
+    }
+  }
+
+  // Nothing but an `ok` changes the model.
+  claim if reply != :ok and (old @calls).all(call => call.reply != :ok) { @locks == old @locks }
 
   at = @calls.find_where(open => open.client == client and open.reply is none)
     else fail Violation { fault: :unasked_reply, client, step: none }
@@ -295,9 +259,18 @@ fn fault_in_ending(call: Call, reply: Reply, now: MonotonicTime) -> Fault? {
 }
 
 fn Referee.judge_waiters(edit self, now: MonotonicTime) {
+  proved require every call in @calls { call.may_wait() }
   claim if fails Violation(violation) { (old self).is_busy(violation.client) }
-  claim if (old @calls).all(call => call.reply is none) { succeeds and @locks == old @locks }
+  claim if (old @calls).all(call => call.reply is none) { succeeds }
+  claim if (old @calls).all(call => call.reply != :ok) { @locks == old @locks }
   claim every client: Client { @is_owed_by(client) == (old self).is_owed_by(client) }
+  claim every call in old @calls {
+    if call.reply == :ok { @is_busy(call.client) or has_lock(@locks, call) }
+  }
+
+  claim if fails Violation(violation) and violation.fault is :conflicting_grant {
+    @is_stuck() and any call in @calls { call.client == violation.client and call.reply == :ok }
+  }
 
   @apply_grants()
   for edit call in @calls {
@@ -322,8 +295,17 @@ fn Referee.judge_waiters(edit self, now: MonotonicTime) {
 // needs no search: every winner still has its lock, so no right grant can block another.
 fn Referee.apply_grants(edit self) {
   claim every call in @calls { (old @calls).has(call) }
-  claim every call in old @calls { call.reply == :ok or @calls.has(call) }
-  claim if (old @calls).all(call => call.reply is none) { @locks == old @locks }
+  claim every call in old @calls {
+    @calls.has(call) or (call.reply == :ok and has_lock(@locks, call))
+  }
+
+  claim every call in @calls {
+    if call.reply == :ok {
+      call.request.wanted() is some(wanted) and @locks.is_blocked(call.client, wanted)
+    }
+  }
+
+  claim if (old @calls).all(call => call.reply != :ok) { @locks == old @locks }
 
   while @calls.find_where(
     call => call.reply == :ok and not @locks.is_blocked(call.client, call.wanted())
@@ -334,5 +316,79 @@ fn Referee.apply_grants(edit self) {
     }
 
     if winner.was_blocked { @waits.granted += 1 }
+  }
+}
+
+// The rest of this file defines the terms that the claims use.
+
+// Whether the client has been sent a step, and hasn't replied to it.
+spec fn Referee.is_owed_by(self, client: Client) -> Bool {
+  any call in @calls { call.client == client and call.reply is none }
+}
+
+// Whether this is the request that the client owes a reply to.
+spec fn Referee.is_asked(self, client: Client, request: Request) -> Bool {
+  any call in @calls {
+    call.client == client and call.reply is none and call.request == request
+  }
+}
+
+// Whether the model agrees with this reply to a request that doesn't wait.
+spec fn Referee.agrees(self, client: Client, request: Request, reply: Reply) -> Bool {
+  match request {
+    :query(wanted) => match reply {
+      :held(id) => any named in 0..@ids.size {
+        @ids[named] == id and @locks.is_blocker(named, client, wanted)
+      }
+      else => reply is :free and not @locks.is_blocked(client, wanted)
+    }
+    :lock(wanted, _) => @agrees_on_lock(client, wanted, reply)
+    :upgrade(range, _) => @agrees_on_lock(client, Lock { mode: :exclusive, range }, reply)
+    :unlock(_) => reply is :ok
+  }
+}
+
+spec fn Referee.agrees_on_lock(self, client: Client, wanted: Lock, reply: Reply) -> Bool {
+  if @locks.is_blocked(client, wanted) { reply is :busy } else { reply is :ok }
+}
+
+// Whether `after` is `before` with the effect of this request, which it only has if it got `ok`.
+spec fn follows(
+  after: Locks,
+  before: Locks,
+  client: Client,
+  request: Request,
+  reply: Reply,
+) -> Bool {
+  match request {
+    :lock(wanted, _) if reply is :ok =>
+      after.is_after_setting(before, client, wanted.range, wanted.mode)
+    :upgrade(range, _) if reply is :ok => after.is_after_setting(before, client, range, :exclusive)
+    :unlock(range) if reply is :ok => after.is_after_setting(before, client, range, none)
+    else => after == before
+  }
+}
+
+// Whether the call's client holds all that it asked for.
+spec fn has_lock(locks: Locks, call: Call) -> Bool {
+  call.request.wanted() is some(wanted)
+    and call.client < locks.held.size
+    and every byte in wanted.range.start..wanted.range.end {
+      locks.held[call.client].holds(byte, wanted.mode)
+    }
+}
+
+// Whether each request that has got `ok`, or still could, is blocked in the model.
+spec fn Referee.is_stuck(self) -> Bool {
+  every call in @calls {
+    if call.reply is none | some(:ok) {
+      call.request.wanted() is some(wanted) and @locks.is_blocked(call.client, wanted)
+    }
+  }
+}
+
+pub spec fn Referee.upgrades_unshared_byte(self, step: Step) -> Bool {
+  step.request is :upgrade(range, _) and any byte in range.start..range.end {
+    not (step.client < @locks.held.size and @locks.held[step.client].holds(byte, :shared))
   }
 }
