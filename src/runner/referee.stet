@@ -139,6 +139,21 @@ fn Referee.reachable(self, start: Size, is_link: fn(Call, Call) -> Bool) -> Set<
 
 // The time by which the next reply has to come, and what's wrong if it doesn't.
 pub fn Referee.next_deadline(self) -> (MonotonicTime, Violation)? {
+  // It's the earliest time at which a reply that's owed is late.
+  claim every open in @calls {
+    if open.reply is none {
+      result is some((deadline, _)) and deadline <= open.sent_at + open.wait() + @timeout
+    }
+  }
+
+  claim if result is some((deadline, if_late)) {
+    any open in @calls {
+      open.reply is none
+        and deadline == open.sent_at + open.wait() + @timeout
+        and if_late == open.violation(:no_reply)
+    }
+  }
+
   call = try @calls.filter(open => open.reply is none).min_by(open => open.sent_at + open.wait())
   (call.sent_at + call.wait() + @timeout, call.violation(:no_reply))
 }

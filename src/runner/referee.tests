@@ -1,3 +1,5 @@
+import random
+
 // Plays a conversation among four clients, whose ids are 100 to 103, and returns what the referee
 // finds wrong with it. "0: unlock 0 1" sends a step, "0> ok" is a reply, and "+5" lets 5 ms pass.
 fn verdict(conversation: [Str]) -> Fault? {
@@ -161,6 +163,7 @@ test "any waiter in a cycle may be told of the deadlock, and none has to be" {
 
 test "a waiter outside a cycle isn't deadlocked" {
   expect in_a_chain([each("0> deadlock", "1> deadlock")]) == :false_deadlock
+  expect in_a_chain(["3: lock shared 0 1 wait 100", "0> deadlock"]) == :false_deadlock
   expect in_a_chain(["3: lock shared 0 1 wait 100", "2: lock shared 0 1 wait 100", "3> deadlock"])
     == :false_deadlock
   expect in_a_chain(["+100", "0> timeout", "2: lock shared 0 1 wait 100", "2> deadlock"])
@@ -176,4 +179,38 @@ test "two readers that both upgrade are deadlocked" {
     "1> ok",
     "0> ok",
   ]) is none
+}
+
+type Byte = Int where 0 <= it < 4
+
+// Each client holds the byte of its own number, and may wait for the bytes between two others.
+test "a deadlock is accepted exactly from a client that waits for itself, through others" (
+  wishes: [(Byte, Byte); 4],
+  order: u64,
+) {
+  var conversation = List<Text>(), awaits = List<List<Int>>()
+  for client, (a, b) in wishes {
+    conversation.append(["{client}: lock exclusive {client} 1", "{client}> ok"])
+    awaits.push([0, 1, 2, 3].filter(other => other != client and min(a, b) <= other <= max(a, b)))
+  }
+
+  var waiters = [0, 1, 2, 3].filter(client => not awaits[client].is_empty())
+  var rng = random.new(order)
+  rng.shuffle(edit waiters)
+  for client in waiters {
+    (a, b) = wishes[client]
+    conversation.push("{client}: lock exclusive {min(a, b)} {(a - b).abs() + 1} wait 100")
+  }
+
+  for victim in waiters {
+    var reached = copy awaits[victim]
+    for _ in 0..3 {
+      reached = reached + reached.flat_map(client => copy awaits[client])
+    }
+
+    ending = waiters.filter(client => client != victim).map(client => "{client}> timeout")
+    lines = conversation + ["{victim}> deadlock", "+100"] + ending
+    expect verdict(lines.map(line => line[..]))
+      == if reached.has(victim) { none } else { :false_deadlock }
+  }
 }

@@ -30,9 +30,9 @@ fn greeted(events: [(Int, Event)]) -> Canned {
   canned(greetings + events)
 }
 
-fn play(edit clients: Canned, lines: Str) -> Outcome {
+fn play(edit clients: Canned, lines: Str, count: Int = 2) -> Outcome {
   sim.set_max_delay(0ms)  // The canned events keep to their times, whatever has been sent.
-  script = reproducer.parse("clients 2\n{lines}").script
+  script = reproducer.parse("clients {count}\n{lines}").script
   with Clients = edit clients, Trace = NoTrace {} { run(script, 1s) }
 }
 
@@ -74,12 +74,53 @@ test "a reply that's too late fails the script, and nothing more is sent" {
   expect clients.sent.size == 1
 }
 
+test "a reply, and then an exit, may take all but the last moment of its time" {
+  var clients =
+    greeted([(1099, :said(0, "ok")), (2098, :ended(0, true, "")), (2098, :ended(1, true, ""))])
+  expect play(edit clients, "0: lock shared 0 1 wait 100") == :passed(1, Waits {})
+}
+
+// Client 0 holds a byte, which client 1 waits 5 s for, and client 2 then waits 100 ms for.
+fn with_two_waiters(events: [(Int, Event)], lines: Str) -> (Outcome, Canned) {
+  start: [(Int, Event)] = [(0, :said(2, "ready 12")), (5, :said(0, "ok"))]
+  var clients = greeted(start + events)
+  setup = "0: lock exclusive 0 1\n1: lock shared 0 1 wait 5000\n2: lock shared 0 1 wait 100"
+  (play(edit clients, "{setup}\n{lines}", 3), clients)
+}
+
+test "a short wait's reply is late on its own time, beside a longer one" {
+  (outcome, _) = with_two_waiters([(1206, :said(2, "timeout"))], "")
+  expect outcome is :failed(failure)
+    and failure.violation == Violation { fault: :no_reply, client: 2, step: 2 }
+}
+
+test "a waiting client's next step is held back until every wait has ended" {
+  (_, clients) =
+    with_two_waiters([(205, :said(2, "timeout")), (5005, :said(1, "timeout"))], "2: unlock 0 1")
+  expect clients.sent.last() == "2: unlock 0 1 at 5005"
+}
+
+test "a failure has its own client's step and words, and counts the steps that were skipped" {
+  (outcome, _) = with_two_waiters([(150, :ended(0, false, "it crashed"))], "")
+  expect outcome is :failed(death)
+    and death.violation == Violation { fault: :helper_died, client: 0, step: none }
+    and death.evidence == "it crashed"
+
+  var clients = greeted([(1, :said(0, "ok"))])
+  expect play(edit clients, "0: unlock 0 1\n0: upgrade 0 1\n0: unlock 0 1") is :failed(silence)
+    and silence.violation == Violation { fault: :no_reply, client: 0, step: 2 }
+    and silence.evidence is none
+    and silence.steps_used == 3
+}
+
 test "a helper has to last until its input ends, and then end cleanly" {
   step = "0: unlock 0 1"
   reply = (1, Event.said(0, "ok"))
   expect fault_of(greeted([(1, :ended(1, true, ""))]), step) == :helper_died
   expect fault_of(greeted([reply, (2, :ended(0, false, ""))]), step) == :helper_died
   expect fault_of(greeted([reply, (2, :ended(0, true, ""))]), step) == :helper_died
+  expect fault_of(greeted([reply, (2, :ended(0, false, "")), (2, :ended(1, true, ""))]), step)
+    == :helper_died
   expect fault_of(greeted([reply, (2, :said(0, "ok"))]), step) == :unasked_reply
 }
 
@@ -87,6 +128,7 @@ test "there's no verdict unless each helper gives an id of its own" {
   event = each(
     Event.said(1, "ready 10"),
     :said(1, "hello"),
+    :said(1, "ready 11 12"),
     :said(0, "ready 11"),
     :ended(1, false, ""),
     :quiet,
