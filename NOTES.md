@@ -40,8 +40,8 @@
 - A step for a client that's still waiting is held back until every open wait has ended.
 - An upgrade is skipped unless the model says that its client holds all of the range shared.
 - A helper fails the script if it ends early, exits with another code than 0, prints a line that
-  wasn't asked for, or prints one of over 4,096 bytes. Before every client is ready, those mean no
-  verdict.
+  wasn't asked for, or prints one of over 4,096 bytes with its newline. Before every client is
+  ready, those mean no verdict.
 - `replay` shows a helper's standard error. `run` only quotes the last 2 KB, if the helper dies.
 - Scripts' seeds count up from `--seed`. A run stops at a failure, and reports the earliest seed's.
 - The whole script is saved at once, and replaced when shrinking ends. An earlier run's file is

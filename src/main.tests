@@ -26,6 +26,9 @@ fn helper_main(name: Str) -> u8 {
     "crashes" | "starts-once" => fail io.error("records", :denied)
     "hangs" => _ = tasks.sleep(forever)
     "babbles" => print("x".repeat(5000))
+    "fills-its-line" => print("{"ok".pad_end(4095)}\n")
+    "overfills-its-line" => print("{"ok".pad_end(4096)}\n")
+    "clears-the-screen" => print("\u{1b}[2J\n")
     "stutters" => for char in "{fake_library.answer(process, line.utf8_lossy())}\r\n".chars {
       _ = tasks.sleep(1ms)
       print("{char}")
@@ -33,6 +36,16 @@ fn helper_main(name: Str) -> u8 {
     else => print("{fake_library.answer(process, line.utf8_lossy())}\n")
   }) catch e {
     return io.report(3, "{e}")
+  }
+
+  match name {
+    "ends-badly" => {
+      io.print_error("first words{".".repeat(2048)}last words")
+      return 5
+    }
+    "is-killed" => Signals.exit_with_signal(:term)
+    "mutters" => print("bye")
+    else => {}
   }
 
   0
@@ -54,6 +67,11 @@ const handover = """
 
 fn replay_handover(helper: Str) -> CommandResult {
   write_file("script", handover)
+  run_command("replay script --helper {helper}")
+}
+
+fn replay_unlock(helper: Str) -> CommandResult {
+  write_file("script", "clients 1\n0: unlock 0 1")
   run_command("replay script --helper {helper}")
 }
 
@@ -114,6 +132,53 @@ test "a helper that crashes, hangs or babbles fails the script" with scenarios {
     )
     result = replay_handover(helper)
     expect result.exit_code == 1 and result.stdout.contains(reason)
+  })
+}
+
+test "a helper that answers well still fails if it ends badly, or says more" with scenarios {
+  with_tool(() => {
+    (helper, reason, evidence) = each(
+      (
+        "ends-badly",
+        "the helper ended before its input did, or didn't end cleanly",
+        "it exited with 5",
+      ),
+      (
+        "is-killed",
+        "the helper ended before its input did, or didn't end cleanly",
+        "it was killed by signal 15",
+      ),
+      ("mutters", "the helper replied when no request was open", "it said: bye"),
+    )
+    result = replay_unlock(helper)
+    expect result.exit_code == 1
+    expect result.stdout.ends_with(
+      "failed: {reason}\n  from client 0, after 1 step\n  {evidence}\n  model: nothing is held\n"
+    )
+  })
+}
+
+test "a line may have 4,096 bytes with its newline, and no more" with scenarios {
+  with_tool(() => {
+    expect replay_unlock("fills-its-line").exit_code == 0
+    expect replay_unlock("overfills-its-line").exit_code == 1
+  })
+}
+
+test "a helper's words can't control the terminal" with scenarios {
+  with_tool(() => {
+    shown = replay_unlock("clears-the-screen").stdout
+    expect shown.contains("[2J") and not shown.contains("\u{1b}")
+  })
+}
+
+test "a replay shows all of a helper's errors, and a run quotes their end" with scenarios {
+  with_tool(() => {
+    expect replay_unlock("ends-badly").stderr.contains("first words")
+
+    result = run_command("run --helper ends-badly --scripts 1 --clients 1 --steps 1 --bytes 8")
+    expect result.stderr == "" and not result.stdout.contains("first words")
+    expect result.stdout.contains("{".".repeat(2000)}last words")
   })
 }
 
