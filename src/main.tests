@@ -26,6 +26,10 @@ fn helper_main(name: Str) -> u8 {
     "crashes" | "starts-once" => fail io.error("records", :denied)
     "hangs" => _ = tasks.sleep(forever)
     "babbles" => print("x".repeat(5000))
+    "dawdles" => {
+      _ = tasks.sleep(300ms)
+      print("{fake_library.answer(process, line.utf8_lossy())}\n")
+    }
     "fills-its-line" => print("{"ok".pad_end(4095)}\n")
     "overfills-its-line" => print("{"ok".pad_end(4096)}\n")
     "clears-the-screen" => print("\u{1b}[2J\n")
@@ -296,6 +300,33 @@ test "runs that save the same seed at once each keep their own file" with scenar
     )
     both = saved_text("kept/seed-5.txt") + saved_text("kept/seed-5-2.txt")
     expect both.contains("exited with 3") and both.contains("a line of over")
+  })
+}
+
+test "a third failure of a seed leaves the first two alone" with scenarios {
+  with_tool(() => {
+    write_file("failures/seed-5.txt", "first")
+    write_file("failures/seed-5-2.txt", "second")
+    expect run_command("run --helper crashes --seed 5 --clients 1 --steps 1").exit_code == 1
+    expect saved_text("failures/seed-5.txt") == "first"
+      and saved_text("failures/seed-5-2.txt") == "second"
+    expect reproducer.parse(saved_text("failures/seed-5-3.txt")).seed == 5
+  })
+}
+
+test "seeds go on from the largest to 0" with scenarios {
+  with_tool(() => {
+    expect run_command("{small_run} --seed {u64.max_value()} --scripts 2").exit_code == 0
+  })
+}
+
+test "a replay waits as long for a reply as the run did" with scenarios {
+  run_as_written()
+  with_tool(() => {
+    command = "run --helper dawdles --seed 5 --scripts 1 --clients 1 --steps 1 --bytes 8 --wait 1"
+    expect run_command("{command} --timeout 400").exit_code == 0
+    expect run_command("{command} --timeout 200").exit_code == 1
+    expect run_command("replay failures/seed-5.txt --helper dawdles").exit_code == 1
   })
 }
 

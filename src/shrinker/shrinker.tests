@@ -2,11 +2,13 @@ import ../model/locks { Locks }
 import ../runner/referee { Waits }
 import ../runner/violations { Violation }
 import ../script/generator { Shape }
+import ../script/reproducer
 
 // When a script fails its replay.
 type Rule =
   | two_clients_overlap
   | reaches_past(Int)
+  | wants_exclusive
   | always
   | never_again
   | reliable_down_to(Int)
@@ -37,6 +39,7 @@ Judge is Replays {
     does_fail = match @rule {
       :two_clients_overlap => has_overlap(script)
       :reaches_past(offset) => script.steps.any(step => step.request.range().end > offset)
+      :wants_exclusive => script.steps.any(step => step.request.wanted()?.mode == :exclusive)
       :always => true
       :never_again => false
       :reliable_down_to(size) => script.steps.size >= size or plays <= replays_to_keep
@@ -72,6 +75,27 @@ test "a large offset stays if the failure needs it" {
   expect script.steps is [step]
     and step.request.range().end > 1 << 32
     and step.request.range().size() == 1
+}
+
+test "an upgrade becomes a plain lock if that fails too" {
+  script = reproducer.parse("clients 3\n2: upgrade 10 5 wait 100").script
+  with Replays = Judge { rule: :wants_exclusive } {
+    shortest = shrink(Failing { script, failure: failure_of(:bad_reply, script) })
+    expect shortest?.script == reproducer.parse("clients 1\n0: lock exclusive 0 1").script
+  }
+}
+
+test "the steps after the failure are the first to go" {
+  script =
+    reproducer.parse("clients 1\n0: unlock 0 1\n0: unlock 1 1\n0: unlock 2 1\n0: unlock 3 1").script
+  with Replays = Judge { rule: :always } {
+    _ = shrink(Failing {
+      script,
+      failure: Failure { ..failure_of(:bad_reply, script), steps_used: 3 },
+    })
+
+    expect Replays.play.calls[0].args.script.steps == script.steps[..3]
+  }
 }
 
 test "one step is always left, so that the script can be saved and read" {
