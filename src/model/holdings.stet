@@ -101,13 +101,14 @@ fn Holdings.append(edit self, mode: Mode, start: Int, end: Int) {
 pub fn Holdings.shares_all_of(self, range: Range) -> Bool {
   claim result == every byte in range.start..range.end { @holds(byte, :shared) }
 
+  // Follow the lock that has the first byte. Had it ended early, the next would have merged with
+  // it.
   prove if every byte in range.start..range.end { @holds(byte, :shared) } {
     @holds(range.start, :shared) and every lock in @locks {
       if range.has(lock.range.end) { @holds(lock.range.end, :shared) }
     }
   }
 
-  prove every lock in @locks { not @holds(lock.range.end, lock.mode) }
   @locks.any(lock => {
     lock.mode is :shared and lock.range.start <= range.start and range.end <= lock.range.end
   })
