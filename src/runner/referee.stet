@@ -57,6 +57,8 @@ pub type Referee {
   calls: List<Call> = [],
 }
   claim @ids.size == @locks.held.size
+  // Only a waiter's reply is ever kept.
+  claim every call in @calls { call.reply is none or call.may_wait() }
   // No client has two open requests.
   claim every later in 0..@calls.size {
     every earlier in 0..later { @calls[earlier].client != @calls[later].client }
@@ -203,6 +205,9 @@ pub fn Referee.note_reply(edit self, client: Client, reply: Reply?, now: Monoton
     }
   }
 
+  // A reply is only kept for later while another is owed that may come at once.
+  claim if succeeds { @calls.all(call => call.reply is none) or @expects_reply() }
+
   // Nothing but an `ok` changes the model.
   claim if reply != :ok and (old @calls).all(call => call.reply != :ok) { @locks == old @locks }
 
@@ -279,6 +284,7 @@ fn Referee.judge_waiters(edit self, now: MonotonicTime) {
   claim if (old @calls).all(call => call.reply is none) { succeeds }
   claim if (old @calls).all(call => call.reply != :ok) { @locks == old @locks }
   claim every client: Client { @is_owed_by(client) == (old self).is_owed_by(client) }
+  claim if succeeds { @calls.all(call => call.reply is none) or @expects_reply() }
   claim every call in old @calls {
     if call.reply == :ok { @is_busy(call.client) or has_lock(@locks, call) }
   }
@@ -391,6 +397,16 @@ spec fn has_lock(locks: Locks, call: Call) -> Bool {
     and every byte in wanted.range.start..wanted.range.end {
       locks.held[call.client].holds(byte, wanted.mode)
     }
+}
+
+// Whether a reply is owed to a request that isn't waiting for a lock.
+spec fn Referee.expects_reply(self) -> Bool {
+  any call in @calls {
+    call.reply is none
+      and not (call.may_wait()
+        and call.request.wanted() is some(wanted)
+        and @locks.is_blocked(call.client, wanted))
+  }
 }
 
 // Whether each request that has got `ok`, or still could, is blocked in the model.
