@@ -11,10 +11,10 @@
 - **Should requests that don't wait race with each other?** Here they don't, so that failures
   replay. One new step runs at a time, beside any number of blocked requests. So a bug that needs
   two new requests inside the library at the same instant isn't looked for.
-- **How exact can a replay be?** It sends the same steps in the same order. Which blocker is named and
-  which waiter wins are still the library's choice, and waits run on the real clock. So a failure
-  may not repeat on every play, and here a replay of a saved file makes up to 20 attempts. A script
-  that wasn't shrunk may fail too seldom even for that.
+- **How exact can a replay be?** It sends the same steps in the same order. Which blocker is named
+  and which waiter wins are still the library's choice, and waits run on the real clock. So a
+  failure may not repeat on every play, and here a replay of a saved file makes up to 20 attempts. A
+  script that wasn't shrunk may fail too seldom even for that.
 
 ## Rules that must always hold
 1. After every step, the model's ranges for one process never overlap each other, and adjacent

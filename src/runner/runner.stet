@@ -47,6 +47,7 @@ pub type NoVerdict = not_ready(Client, why: Text) | interrupted
 // A reply may take `timeout`, on top of its request's wait. So may a client's start, and its end.
 pub fn run(script: Script, timeout: Duration) -> Outcome {
   claim never uses Clients.send except [Game.play]
+  claim never uses Clients.next_event except [await_greetings, Game.listen, Game.await_exits]
 
   // The referee is only told of a line that has just been read, and from whom it came.
   claim before Referee.note_reply(_, client, reply, _) {
@@ -60,12 +61,15 @@ pub fn run(script: Script, timeout: Duration) -> Outcome {
     succeeds and result is :failed(failure) and failure.violation == rejection
   }
 
-  // A script only passes once each of its steps has been played, in order.
+  // A script only passes once each of its steps has been played, in order, and its helpers have
+  // ended.
   claim before Game.play(_, step) {
     Game.play.calls.size < script.steps.size and step == script.steps[Game.play.calls.size]
   }
 
-  claim if succeeds and result is :passed(_, _) { Game.play.calls.size == script.steps.size }
+  claim if succeeds and result is :passed(_, _) {
+    Game.play.calls.size == script.steps.size and Game.await_exits returned _
+  }
 
   var game = Game { referee: Referee.new(await_greetings(script.clients, timeout), timeout) }
   {
