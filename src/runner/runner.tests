@@ -94,6 +94,19 @@ test "a short wait's reply is late on its own time, beside a longer one" {
     and failure.violation == Violation { fault: :no_reply, client: 2, step: 2 }
 }
 
+// Client 2's request is followed by a pause of 2 s, and client 1's reply is due after 1.1 s.
+test "a reply is late even if it comes in the pause after another client's request" {
+  var clients =
+    greeted([(0, :said(2, "ready 12")), (5, :said(0, "ok")), (1500, :said(1, "timeout"))])
+  lines = """
+    0: lock exclusive 0 1
+    1: lock shared 0 1 wait 100
+    2: lock shared 0 1 wait 100000
+    """
+  expect play(edit clients, lines, 3) is :failed(failure)
+    and failure.violation == Violation { fault: :no_reply, client: 1, step: 1 }
+}
+
 test "a waiting client's next step is held back until every wait has ended" {
   (_, clients) =
     with_two_waiters([(205, :said(2, "timeout")), (5005, :said(1, "timeout"))], "2: unlock 0 1")
