@@ -347,6 +347,20 @@ spec fn Referee.is_owed_by(self, client: Client) -> Bool {
   any call in @calls { call.client == client and call.reply is none }
 }
 
+// Whether a reply that's owed has to have come by this time.
+pub spec fn Referee.is_due_by(self, time: MonotonicTime) -> Bool {
+  any call in @calls {
+    call.reply is none and call.sent_at + call.wait() + @timeout <= time
+  }
+}
+
+// Whether one had to come before it.
+pub spec fn Referee.is_overdue_at(self, time: MonotonicTime) -> Bool {
+  any call in @calls {
+    call.reply is none and call.sent_at + call.wait() + @timeout < time
+  }
+}
+
 // Whether this is the request that the client owes a reply to.
 spec fn Referee.is_asked(self, client: Client, request: Request) -> Bool {
   any call in @calls {

@@ -195,6 +195,14 @@ fn Game.listen(edit self, deadline: MonotonicTime) -> Bool {
     Referee.note_reply.calls.size == 1 and (succeeds or Referee.note_reply failed _)
   }
 
+  // It never listens past the time when a reply is due, and silence until then fails the script.
+  claim before Clients.next_event(end) { not (old @referee).is_overdue_at(end) }
+  claim every Clients.next_event(end) returned answer {
+    if answer is :ok(:quiet) {
+      (fails Violation(violation) and violation.fault is :no_reply) == @referee.is_due_by(end)
+    }
+  }
+
   match next_event(deadline) {
     :said(client, line) => @hear(client, line)
     :ended(client, _, how) => @report_death(client, how)
