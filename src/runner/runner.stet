@@ -183,30 +183,37 @@ fn Game.await_all_replies(edit self) {
 }
 
 fn Game.await_reply(edit self) {
-  (deadline, if_late) =
-    @referee.next_deadline() else panic("a request is judged once all have replies")
-  if not @listen(deadline) { fail if_late }
+  (deadline, _) = @referee.next_deadline() else panic("a request is judged once all have replies")
+  _ = @listen(deadline)
 }
 
-// Handles one event, or returns false if there's none by the deadline.
-fn Game.listen(edit self, deadline: MonotonicTime) -> Bool {
+// Handles one event, or returns false if there's none by `until`. Fails if a reply is late first.
+fn Game.listen(edit self, until: MonotonicTime) -> Bool {
   // Each line goes to the referee, and no other reason is found to fail it.
   claim after Clients.next_event returned :ok(:said(_, _)) {
     Referee.note_reply.calls.size == 1 and (succeeds or Referee.note_reply failed _)
   }
 
   // It never listens past the time when a reply is due, and silence until then fails the script.
-  claim before Clients.next_event(end) { not (old @referee).is_overdue_at(end) }
-  claim every Clients.next_event(end) returned answer {
+  claim before Clients.next_event(time) { not (old @referee).is_overdue_at(time) }
+  claim every Clients.next_event(time) returned answer {
     if answer is :ok(:quiet) {
-      (fails Violation(violation) and violation.fault is :no_reply) == @referee.is_due_by(end)
+      (fails Violation(violation) and violation.fault is :no_reply) == @referee.is_due_by(time)
     }
   }
 
-  match next_event(deadline) {
+  (end, if_quiet): (MonotonicTime, Violation?) = match @referee.next_deadline() {
+    some((deadline, if_late)) if deadline <= until => (deadline, if_late)
+    else => (until, none)
+  }
+
+  match next_event(end) {
     :said(client, line) => @hear(client, line)
     :ended(client, _, how) => @report_death(client, how)
-    :quiet => return false
+    :quiet => {
+      if if_quiet is some(violation) { fail violation }
+      return false
+    }
   }
 
   true
