@@ -1,0 +1,33 @@
+#!/bin/sh
+# Stops the tester for longer than --timeout, as Ctrl-Z does. The helpers mustn't be blamed for it.
+set -eu
+cc -o helper "$(dirname "$0")/../sample/posix_helper.c"
+
+# Each stop has about an even chance of coming while a step is on its way out.
+for seed in 1 2 3 4 5 6 7 8; do
+  (
+    "$PROGRAM" run --helper ./helper --seed $seed --clients 1 --steps 20000 --timeout 2000 > out$seed &
+    sleep 1
+    kill -STOP $!
+    sleep 2.5
+    kill -CONT $!
+    sleep 1
+    kill $!
+    wait $! || true
+  ) &
+done
+wait
+for seed in 1 2 3 4 5 6 7 8; do
+  [ "$(cat out$seed)" = "running 100 scripts from seed $seed" ] || { cat out$seed; exit 1; }
+done
+
+# This helper stops the tester as it exits, and leaves a process behind that has its streams.
+cat > stops <<'END'
+#!/bin/sh
+./helper "$1"
+(sleep 2.5; kill -CONT $PPID; sleep 1) &
+kill -STOP $PPID
+END
+chmod +x stops
+printf 'clients 1\ntimeout 2000\n0: unlock 0 1\n' > script
+"$PROGRAM" replay script --helper ./stops
