@@ -47,10 +47,18 @@ fn Mail.take_event(edit self) -> Event? {
 
 fn Mail.is_in_turn(self) -> Bool { Set.of(@unanswered).size == @unanswered.size }
 
-type FakeClients {}
+// Each call may hold the tester up for `stall`, before it does anything.
+type FakeClients { stall: Duration }
+
+fn FakeClients.maybe_stall(self) {
+  if @stall > 0s and Random.below(4) == 0 { sim.block_core(@stall) }
+}
 
 FakeClients is Clients {
-  fn send(self, client: Client, line: Str) { Wires.put_step(client, line) }
+  fn send(self, client: Client, line: Str) {
+    @maybe_stall()
+    Wires.put_step(client, line)
+  }
 
   fn next_event(self, deadline: MonotonicTime) -> Clients.next_event {
     var event: Event? = none
@@ -63,6 +71,7 @@ FakeClients is Clients {
   }
 
   fn close_inputs(self) {
+    @maybe_stall()
     for client in 0..client_count { Wires.put_step(client, none) }
   }
 }
@@ -122,12 +131,12 @@ fn has_no_conflict(model: Locks) -> Bool {
   true
 }
 
-fn play(seed: u64, wait: Millis, lag: Duration) -> Outcome {
+fn play(seed: u64, wait: Millis, lag: Duration, stall: Duration = 0s) -> Outcome {
   script =
     generator.generate(seed, Shape { clients: client_count, steps: 60, bytes: file_size, wait })
 
   tasks.cancel_when(
-    () => with Clients = FakeClients {} { runner.run(script, 1m) },
+    () => with Clients = FakeClients { stall } { runner.run(script, 1m) },
     () => {
       _ = tasks.map_index(client_count, client => serve(client, lag))
       _ = tasks.sleep(forever)
@@ -136,12 +145,12 @@ fn play(seed: u64, wait: Millis, lag: Duration) -> Outcome {
 }
 
 // Plays the script while the simulation reorders its tasks, and watches the rules throughout.
-fn play_watched(seed: u64, wait: Millis, lag: Duration) -> Outcome {
+fn play_watched(seed: u64, wait: Millis, lag: Duration, stall: Duration = 0s) -> Outcome {
   always(
     () => Wires.is_in_turn()
       and Trace.model.held.all(holdings => is_tidy(holdings.locks))
       and has_no_conflict(Trace.model),
-    () => simulate(only: [], () => play(seed, wait, lag)),
+    () => simulate(only: [], () => play(seed, wait, lag, stall)),
   )
 }
 
@@ -151,6 +160,11 @@ with Library = FakeLibrary {}, Wires = Mail {}, Trace = Watcher {}
 test "a correct library passes, however its replies are delayed" (seed: u64) {
   expect play_watched(seed, 100, each(0ms, 10ms, 150ms)) is :passed(_, _)
   expect not Trace.has_differed
+}
+
+// A reply may take a minute, and the tester is held up for two.
+test "a correct library passes, however long the tester is held up" (seed: u64) {
+  expect play_watched(seed, 100, 10ms, stall: 2m) is :passed(_, _)
 }
 
 // A waiter that's wrongly granted can get in another client's way before its own reply arrives.
