@@ -3,15 +3,17 @@
 set -eu
 cc -o helper "$(dirname "$0")/../sample/posix_helper.c"
 
-# Each stop has about an even chance of coming while a step is on its way out.
+# Only some moments are risky, such as just before a step is written or its reply is awaited.
 for seed in 1 2 3 4 5 6 7 8; do
   (
-    "$PROGRAM" run --helper ./helper --seed $seed --clients 1 --steps 20000 --timeout 2000 > out$seed &
-    sleep 1
-    kill -STOP $!
-    sleep 2.5
-    kill -CONT $!
-    sleep 1
+    "$PROGRAM" run --helper ./helper --seed $seed --clients 1 --steps 20000 --timeout 1000 > out$seed &
+    for _ in $(seq 10); do
+      sleep 0.2
+      kill -STOP $!
+      sleep 1.1
+      kill -CONT $!
+    done
+    sleep 0.5
     kill $!
     wait $! || true
   ) &
