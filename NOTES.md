@@ -30,7 +30,8 @@
 
 ## Other rules
 - A reply is late once `--timeout` has passed, on top of its request's wait, and that ends the
-  script. A helper gets the same time to start, and to exit.
+  script. A helper gets the same time to start, and to exit. The time runs from when the step is
+  written, and the tester listens for 50 ms more before it blames anyone, so that it can be paused.
 - `timeout` is wrong if it comes more than 1 ms early, or if the lock was free for the whole second
   half of the wait. For a library that's slow to wake, raise `--wait`.
 - `deadlock` is accepted from any request that has been in a cycle of waiters, and is never

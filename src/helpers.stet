@@ -14,6 +14,14 @@ import ./script/steps { Millis, Script }
 const max_line_bytes = 4096
 const kept_error_bytes = 2048
 
+// A library may start a daemon, which keeps the helper's streams open after the helper has ended.
+const read_after = 20ms
+
+// This program may have been held up, so it listens this much longer before it blames a silence. A
+// look that takes no time can miss what's already in a pipe, and an exit takes `read_after` to
+// show.
+const last_look = read_after + 30ms
+
 // The lock files go in `folder`. Unless `shows_errors`, a helper's standard error is only quoted if
 // it dies.
 pub data Setup { program: cli.Setting, folder: Path, shows_errors: Bool }
@@ -70,37 +78,45 @@ fn Helpers.start(edit self, client: Client, setup: Setup, file: Path) {
     :failed(cause) => fail NoVerdict.not_ready(client, "{cause}")
   }
 
-  // A library may start a daemon, which keeps the helper's streams open after the helper has ended.
-  stop = exec.StopOptions { read_after: 20ms }
+  stop = exec.StopOptions { read_after }
   if not @processes.add(client, started, stop: stop) { panic("each client is started once") }
   @outputs.push(LineReader.new_fail_fast(max_line_bytes))
   @errors.push([])
 }
 
 Helpers is Clients {
-  fn send(edit self, client: Client, line: Str) {
+  fn send(edit self, client: Client, line: Str) -> Clients.send {
     // A helper that takes no input is reported when it ends, or when its reply is late.
     _ = @processes.send(client, "{line}\n")
+    @exchange(0s)
+    :done
   }
 
-  fn next_event(edit self, deadline: MonotonicTime) -> Clients.next_event {
-    var is_late = false
-    loop {
-      if tasks.is_canceled() { return :canceled }
-      if @events.pop_front() is some(event) { return :ok(event) }
-      if is_late { return :ok(:quiet) }
-
-      // The last look begins after the deadline, so a helper isn't blamed if this program was slow.
-      time_left = max(deadline - Clock.monotonic(), 0s)
-      is_late = time_left == 0s
-      tasks.limit_waits(time_left, () => @processes.wait())
-      while @processes.next() is some(news) { @translate(news) }
-    }
+  fn next_event(edit self, deadline: MonotonicTime, is_last_chance: Bool) -> Clients.next_event {
+    @await_event(deadline)
+    if is_last_chance { @await_event(Clock.monotonic() + last_look) }
+    if tasks.is_canceled() { :canceled } else { :ok(@events.pop_front() else :quiet) }
   }
 
-  fn close_inputs(edit self) {
+  fn close_inputs(edit self) -> Clients.close_inputs {
     for client in 0..@outputs.size { @processes.close(client) }
+    @exchange(0s)
+    :done
   }
+}
+
+fn Helpers.await_event(edit self, deadline: MonotonicTime) {
+  while @events.is_empty() and not tasks.is_canceled() {
+    time_left = max(deadline - Clock.monotonic(), 0s)
+    @exchange(time_left)
+    if time_left == 0s { return }
+  }
+}
+
+// Writes what's queued for the helpers, and waits up to `patience` for news of them.
+fn Helpers.exchange(edit self, patience: Duration) {
+  tasks.limit_waits(patience, () => @processes.wait())
+  while @processes.next() is some(news) { @translate(news) }
 }
 
 fn Helpers.translate(edit self, take news: children.Event<Client>) {

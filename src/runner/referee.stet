@@ -21,7 +21,9 @@ data Call {
   step: Size,
   client: Client,
   request: Request,
+  // The helper got it between these times, which are far apart if this program was held up.
   sent_at: MonotonicTime,
+  delivered_at: MonotonicTime,
   // The rest is only for a request that may wait.
   reply: Reply? = none,
   was_blocked: Bool = false,
@@ -101,7 +103,14 @@ pub fn Referee.note_sent(edit self, position: Size, step: Step, now: MonotonicTi
 
   claim @is_asked(step.client, step.request) and @locks == old @locks
 
-  var call = Call { step: position, client: step.client, request: step.request, sent_at: now }
+  var call = Call {
+    step: position,
+    client: step.client,
+    request: step.request,
+    sent_at: now,
+    delivered_at: now,
+  }
+
   if call.may_wait() {
     call.was_blocked = @locks.is_blocked(call.client, call.wanted())
     if not call.was_blocked { call.free_since = now }
@@ -109,6 +118,13 @@ pub fn Referee.note_sent(edit self, position: Size, step: Step, now: MonotonicTi
 
   @calls.push(call)
   if call.was_blocked { @mark_deadlock(@calls.size - 1) }
+}
+
+// Call this once the step has gone out. The time for its reply runs from `now`.
+pub fn Referee.note_delivered(edit self, client: Client, now: MonotonicTime) {
+  for edit call in @calls {
+    if call.client == client { call.delivered_at = now }
+  }
 }
 
 // Marks each waiter that's in a cycle with the newest one. Only a new waiter can close a cycle,
@@ -144,20 +160,21 @@ pub fn Referee.next_deadline(self) -> (MonotonicTime, Violation)? {
   // It's the earliest time at which a reply that's owed is late.
   claim every open in @calls {
     if open.reply is none {
-      result is some((deadline, _)) and deadline <= open.sent_at + open.wait() + @timeout
+      result is some((deadline, _)) and deadline <= open.delivered_at + open.wait() + @timeout
     }
   }
 
   claim if result is some((deadline, if_late)) {
     any open in @calls {
       open.reply is none
-        and deadline == open.sent_at + open.wait() + @timeout
+        and deadline == open.delivered_at + open.wait() + @timeout
         and if_late == open.violation(:no_reply)
     }
   }
 
-  call = try @calls.filter(open => open.reply is none).min_by(open => open.sent_at + open.wait())
-  (call.sent_at + call.wait() + @timeout, call.violation(:no_reply))
+  call =
+    try @calls.filter(open => open.reply is none).min_by(open => open.delivered_at + open.wait())
+  (call.delivered_at + call.wait() + @timeout, call.violation(:no_reply))
 }
 
 // Fails with a Violation if this reply is wrong, or shows that an earlier one was. `reply` is none
@@ -350,14 +367,14 @@ spec fn Referee.is_owed_by(self, client: Client) -> Bool {
 // Whether a reply that's owed has to have come by this time.
 pub spec fn Referee.is_due_by(self, time: MonotonicTime) -> Bool {
   any call in @calls {
-    call.reply is none and call.sent_at + call.wait() + @timeout <= time
+    call.reply is none and call.delivered_at + call.wait() + @timeout <= time
   }
 }
 
 // Whether one had to come before it.
 pub spec fn Referee.is_overdue_at(self, time: MonotonicTime) -> Bool {
   any call in @calls {
-    call.reply is none and call.sent_at + call.wait() + @timeout < time
+    call.reply is none and call.delivered_at + call.wait() + @timeout < time
   }
 }
 

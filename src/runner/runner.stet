@@ -12,11 +12,15 @@ pub type Event = said(Client, Text) | ended(Client, is_clean: Bool, how: Text) |
 
 // One script's clients, which have just been started.
 pub port Clients {
-  send(client: Client, line: Str)
+  // The client's time to answer starts as this returns, so the line mustn't be left in a buffer.
+  send(client: Client, line: Str) within forever -> done
 
-  // Returns an event that has already happened, even if the deadline has passed.
-  next_event(deadline: MonotonicTime) within forever -> Event
-  close_inputs()
+  // On a last chance, a client is blamed if there's no event. So one that has already happened has
+  // to be returned, however long ago the deadline passed.
+  next_event(deadline: MonotonicTime, is_last_chance: Bool) within forever -> Event
+
+  // Like `send`, this takes effect before it returns.
+  close_inputs() within forever -> done
 }
 
 // Is told what happens, as it happens.
@@ -89,8 +93,8 @@ pub fn run(script: Script, timeout: Duration) -> Outcome {
   :passed(game.steps_sent, game.referee.waits)
 }
 
-fn next_event(deadline: MonotonicTime) -> Event {
-  :ok(event) = Clients.next_event(deadline) else fail NoVerdict.interrupted
+fn next_event(deadline: MonotonicTime, is_last_chance: Bool) -> Event {
+  :ok(event) = Clients.next_event(deadline, is_last_chance) else fail NoVerdict.interrupted
   event
 }
 
@@ -98,7 +102,7 @@ fn await_greetings(clients: Size, timeout: Duration) -> List<ProcessId> {
   deadline = Clock.monotonic() + timeout
   var ids = List<ProcessId?>.filled(clients, none)
   while ids.find(none) is some(silent) {
-    match next_event(deadline) {
+    match next_event(deadline, is_last_chance: true) {
       :said(client, line) => {
         if ids[client] is not none {
           fail NoVerdict.not_ready(client, "it went on to say: {line}")
@@ -155,7 +159,8 @@ fn Game.play(edit self, step: Step) {
 
   Trace.sent(position, step)
   @referee.note_sent(position, step, Clock.monotonic())
-  Clients.send(step.client, step.request.line())
+  :done = Clients.send(step.client, step.request.line()) else fail NoVerdict.interrupted
+  @referee.note_delivered(step.client, Clock.monotonic())
   @evidence.swap_remove(step.client)
   @steps_sent += 1
   @settle(Clock.monotonic())
@@ -195,10 +200,11 @@ fn Game.listen(edit self, until: MonotonicTime) -> Bool {
   }
 
   // It never listens past the time when a reply is due, and silence until then fails the script.
-  claim before Clients.next_event(time) { not (old @referee).is_overdue_at(time) }
-  claim every Clients.next_event(time) returned answer {
+  claim before Clients.next_event(time, _) { not (old @referee).is_overdue_at(time) }
+  claim every Clients.next_event(time, is_last_chance) returned answer {
     if answer is :ok(:quiet) {
-      (fails Violation(violation) and violation.fault is :no_reply) == @referee.is_due_by(time)
+      is_last_chance == @referee.is_due_by(time)
+        and is_last_chance == (fails Violation(violation) and violation.fault is :no_reply)
     }
   }
 
@@ -207,7 +213,7 @@ fn Game.listen(edit self, until: MonotonicTime) -> Bool {
     else => (until, none)
   }
 
-  match next_event(end) {
+  match next_event(end, is_last_chance: if_quiet is not none) {
     :said(client, line) => @hear(client, line)
     :ended(client, _, how) => @report_death(client, how)
     :quiet => {
@@ -235,11 +241,11 @@ fn Game.await_exits(edit self, clients: Size, timeout: Duration) {
   proved require not @referee.has_open_requests()
   claim every Referee.note_reply failed rejection { fails Violation(why) and why == rejection }
 
-  Clients.close_inputs()
+  :done = Clients.close_inputs() else fail NoVerdict.interrupted
   deadline = Clock.monotonic() + timeout
   var is_running = List.filled(clients, true)
   while is_running.find(true) is some(running) {
-    match next_event(deadline) {
+    match next_event(deadline, is_last_chance: true) {
       :said(client, line) => @hear(client, line)
       :ended(client, true, _) => is_running[client] = false
       :ended(client, false, how) => @report_death(client, how)

@@ -7,18 +7,19 @@ import ./violations { Fault }
 type Canned { start: MonotonicTime, events: List<(Int, Event)>, sent: List<Text> = [] }
 
 Canned is Clients {
-  fn send(edit self, client: Client, line: Str) {
+  fn send(edit self, client: Client, line: Str) -> Clients.send {
     @sent.push("{client}: {line} at {(Clock.monotonic() - @start).ms()}")
+    :done
   }
 
-  fn next_event(edit self, deadline: MonotonicTime) -> Clients.next_event {
+  fn next_event(edit self, deadline: MonotonicTime, _is_last_chance: Bool) -> Clients.next_event {
     due = @events.first().map(((millis, _)) => @start + Duration.from_ms(millis))
       else MonotonicTime.distant_future()
     _ = tasks.sleep(min(due, deadline) - Clock.monotonic())
     :ok(if due <= Clock.monotonic() { @events.remove(0).1 } else { :quiet })
   }
 
-  fn close_inputs(self) {}
+  fn close_inputs(self) -> Clients.close_inputs { :done }
 }
 
 fn canned(events: [(Int, Event)]) -> Canned {

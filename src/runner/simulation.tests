@@ -1,6 +1,5 @@
 // Plays generated scripts on fake clients. Each is a task, and its lines take random times to
 // travel.
-import sim
 import tasks
 import ../model/holdings { Lock, Mode }
 import ../model/locks { Client, Locks }
@@ -51,16 +50,17 @@ fn Mail.is_in_turn(self) -> Bool { Set.of(@unanswered).size == @unanswered.size 
 type FakeClients { stall: Duration }
 
 fn FakeClients.maybe_stall(self) {
-  if @stall > 0s and Random.below(4) == 0 { sim.block_core(@stall) }
+  if @stall > 0s and Random.below(4) == 0 { _ = tasks.sleep(@stall) }
 }
 
 FakeClients is Clients {
-  fn send(self, client: Client, line: Str) {
+  fn send(self, client: Client, line: Str) -> Clients.send {
     @maybe_stall()
     Wires.put_step(client, line)
+    :done
   }
 
-  fn next_event(self, deadline: MonotonicTime) -> Clients.next_event {
+  fn next_event(self, deadline: MonotonicTime, _is_last_chance: Bool) -> Clients.next_event {
     var event: Event? = none
     _ = posted.wait_until(deadline - Clock.monotonic(), () => {
       event = Wires.take_event()
@@ -70,9 +70,10 @@ FakeClients is Clients {
     :ok(event else :quiet)
   }
 
-  fn close_inputs(self) {
+  fn close_inputs(self) -> Clients.close_inputs {
     @maybe_stall()
     for client in 0..client_count { Wires.put_step(client, none) }
+    :done
   }
 }
 
