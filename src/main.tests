@@ -21,10 +21,10 @@ fn helper_main(name: Str) -> u8 {
   if name == "mute" { _ = tasks.sleep(forever) }
   if name == "starts-once" and not is_first_start() { return 4 }
   print("ready {process.id}\n")
-  if name == "crashes-once" and is_first_start() { return 3 }
+  if name is "crashes-once" | "crashes-then-hangs" and is_first_start() { return 3 }
   io.each_stdin_line(line => match name {
     "crashes" | "starts-once" => fail io.error("records", :denied)
-    "hangs" => _ = tasks.sleep(forever)
+    "hangs" | "crashes-then-hangs" => _ = tasks.sleep(forever)
     "babbles" => print("x".repeat(5000))
     "dawdles" => {
       _ = tasks.sleep(300ms)
@@ -404,6 +404,27 @@ test "Ctrl-C during shrinking leaves the whole script saved" with scenarios {
   with_tool(() => {
     saved = whole_failure("--seed 5 --scripts 1", "failures/seed-5.txt")
     expect reproducer.parse(saved).script.steps.size == 100
+  })
+}
+
+test "a failure is saved if Ctrl-C comes while the script beside it is still running"
+    with scenarios {
+  with_tool(() => {
+    tool = start_command("run --helper crashes-then-hangs --seed 5 --clients 1 --jobs 2")
+    wait(2s)
+    tool.signal(:int)
+    expect tool.wait_for_exit(1s) == 130 and tool.stdout().contains("seed 5 failed")
+    expect reproducer.parse(saved_text("failures/seed-5.txt")).seed == 5
+  })
+}
+
+test "a failure is saved if nobody is reading the output any more" with scenarios {
+  with_tool(() => {
+    tool = start_command("run --helper hangs --seed 5 --scripts 1", has_piped_output: true)
+    wait(2s)
+    tool.close_output()
+    expect tool.wait_for_exit(10s) == 141
+    expect reproducer.parse(saved_text("failures/seed-5.txt")).seed == 5
   })
 }
 
