@@ -2,7 +2,9 @@
 import io
 import tasks
 import unix
-import server/scenarios { CommandResult, read_file, run_command, start_command, wait, write_file }
+import server/scenarios {
+  CommandResult, main_host, read_file, run_command, start_command, wait, write_file,
+}
 import ./runner/fake_library { Bug, FakeLibrary, Library }
 import ./script/generator
 
@@ -425,6 +427,25 @@ test "a failure is saved if nobody is reading the output any more" with scenario
     tool.close_output()
     expect tool.wait_for_exit(10s) == 141
     expect reproducer.parse(saved_text("failures/seed-5.txt")).seed == 5
+  })
+}
+
+// In this time the helpers start, one fails, the other runs out of time, and shrinking begins.
+test "whenever a signal comes, a failure that's been reported is saved, and no lock file is left"
+    with scenarios {
+  run_as_written()
+  with_tool(() => {
+    (signal, exit_code) = each((unix.SignalKind.int, 130), (:term, 143), (:hup, 129))
+    options = "--seed 5 --clients 1 --steps 3 --jobs 2 --wait 1 --timeout 200"
+    tool = start_command("run --helper crashes-then-hangs {options}")
+    wait(1ms + 10ms * each(0..40))
+    tool.signal(signal)
+    expect tool.wait_for_exit(1s) == exit_code and tool.stderr() == ""
+
+    saved = read_file("failures/seed-5.txt").map(text => reproducer.parse(text))
+    expect (saved is not none) == tool.stdout().contains("seed 5 failed")
+    expect main_host()
+      .edit_disk(disk => disk.files.all((path, _) => not path.ends_with("/records")))
   })
 }
 
