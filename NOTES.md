@@ -52,5 +52,7 @@
   `--timeout`, so lower that to shrink one.
 - Once a script has failed, the exit code is 1, even if it then can't be saved or shrunk, or another
   script that ran beside it had no verdict.
+- A signal or a closed pipe ends a run as it does any program, but a failure that has been found is
+  saved first.
 - In a saved file, `#` starts a comment, and `seed`, `timeout` and `attempts` may be left out.
   `attempts` is then 1. `seed` only records where the script came from.

@@ -88,7 +88,8 @@ fn Totals.summary(self) -> Text {
   "passed: {@steps.with_noun("step", "steps")}; blocked requests: {waits}"
 }
 
-// The whole script is saved first, so that it isn't lost if shrinking is interrupted.
+// The whole script is saved first, so that it isn't lost if shrinking is interrupted. A signal or a
+// closed pipe would cancel a plain save.
 pub fn Search.save_and_shrink(self, found: Found, folder: Path) {
   // What's written out is the script that was found, or the shrinker's answer for it.
   claim before Search.reproducer_text(_, seed, written) {
@@ -104,7 +105,7 @@ pub fn Search.save_and_shrink(self, found: Found, folder: Path) {
 
   Found { seed, failing } = found
   say("seed {seed} failed: {report.explain(failing.failure, failing.script)}")
-  name = save_beside_others(folder, seed, @reproducer_text(seed, failing))
+  name = as_cleanup(() => save_beside_others(folder, seed, @reproducer_text(seed, failing)))
   file: Path = "{folder}/{name}"
   say("saved in {file.display()}, and shrinking")
 
@@ -112,7 +113,7 @@ pub fn Search.save_and_shrink(self, found: Found, folder: Path) {
   some(shortest) = shrunk else return say("not shrunk, because it doesn't fail that way every time")
 
   text = @reproducer_text(seed, shortest)
-  io.save(file, text)
+  as_cleanup(() => io.save(file, text))
   say(
     "shrunk to {shortest.script.steps.size.with_noun("step", "steps")} in {file.display()}:\n\n{text}"
   )
