@@ -402,6 +402,17 @@ test "a script that was saved for a bug that shows by chance fails every replay"
   })
 }
 
+test "a blocker that's only wrong by chance shrinks to a few steps, apart from repeats"
+    with Library = FakeLibrary { bug: :guesses_the_blocker }, scenarios {
+  run_as_written()
+  with_tool(() => {
+    result = run_command("run --helper good --clients 4 --steps 60 --bytes 8 --seed {each(1, 500)}")
+    var shrunk = reproducer.parse(saved_text(saved_path(result))).script.steps
+    shrunk.dedup()
+    expect shrunk.size <= 4
+  })
+}
+
 test "Ctrl-C during shrinking leaves the whole script saved" with scenarios {
   with_tool(() => {
     saved = whole_failure("--seed 5 --scripts 1", "failures/seed-5.txt")

@@ -2,11 +2,17 @@
 #include <fcntl.h>
 #include <stdlib.h>
 #include <string.h>
+#include <sys/random.h>
 #include <unistd.h>
 
 int __real_fcntl(int file, int command, ...);
 
 static int has_bug(const char *name) { return strcmp(getenv("BUG"), name) == 0; }
+
+static int toss_coin(void) {
+  unsigned char byte;
+  return getrandom(&byte, 1, 0) == 1 && byte % 2;
+}
 
 int __wrap_fcntl(int file, int command, struct flock *range) {
   int is_unlock = range->l_type == F_UNLCK;
@@ -17,7 +23,16 @@ int __wrap_fcntl(int file, int command, struct flock *range) {
     return __real_fcntl(file, F_SETLK, range) == 0 ? 0 : pause();
   if (has_bug("crashes") && is_unlock) _exit(9);
 
+  struct flock as_exclusive = *range;
+  as_exclusive.l_type = F_WRLCK;
   int result = __real_fcntl(file, command, range);
+
+  // Half of the time, this names the first holder in the range, whether or not that one conflicts.
+  if (has_bug("guesses") && command == F_GETLK && range->l_type != F_UNLCK && toss_coin()) {
+    *range = as_exclusive;
+    return __real_fcntl(file, command, range);
+  }
+
   if (has_bug("names-itself") && command == F_GETLK) range->l_pid = getpid();
   return result;
 }
