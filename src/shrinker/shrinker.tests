@@ -1,3 +1,4 @@
+import random
 import ../model/locks { Locks }
 import ../runner/referee { Waits }
 import ../runner/violations { Violation }
@@ -113,6 +114,44 @@ test "the answer has to fail five more times after the three that got it kept" {
   // Only the original wasn't played before its last five.
   expect shrunk(1, :only_at_first(3 + 4))?.steps.size == 40
   expect shrunk(1, :only_at_first(4)) is none
+}
+
+// Answers a query wrongly one time in `odds`, if another client has used its range.
+type Guesser { rng: random.Rng, odds: Int, fault: Fault }
+
+Guesser is Replays {
+  fn play(edit self, script: Script) -> Replays.play {
+    for at, step in script.steps {
+      is_contested = script.steps[..at].any(
+        other => other.client != step.client
+          and other.request.range().overlaps(step.request.range())
+      )
+      if step.request is :query(_) and is_contested and @rng.below(@odds) == 0 {
+        violation = Violation { fault: @fault, client: step.client, step: at }
+        return :ran(:failed(Failure {
+          ..failure_of(@fault, script),
+          violation,
+          steps_used: at + 1,
+        }))
+      }
+    }
+
+    :ran(:passed(0, Waits {}))
+  }
+}
+
+test "a query that's only answered wrongly by chance shrinks to two steps, apart from repeats" (
+  seed: u64,
+) {
+  script = generator.generate(seed, Shape { clients: 5, steps: 60, bytes: 8, wait: 100 })
+  fault = each(Fault.wrong_blocker, :missed_blocker)
+  with Replays = Guesser { rng: random.new(seed), odds: each(1..=4), fault } {
+    shortest = shrink(Failing { script, failure: failure_of(fault, script) })
+    var left = shortest?.script.steps else panic("it wasn't shrunk")
+    expect left.size <= if Replays.odds == 1 { 2 } else { 33 }
+    left.dedup()
+    expect left.size == 2
+  }
 }
 
 test "one fault isn't traded for another" { expect shrunk(1, :different_below(7))?.steps.size == 7 }
