@@ -50,6 +50,7 @@
 - A shrunk script has the original's kind of fault, and has failed at least five replays in a row,
   each at its first attempt. If no script does, the whole one is kept. Each replay of a hang takes
   `--timeout`, so lower that to shrink one.
+- If a query is only sometimes answered wrongly, the shrunk script ends by asking it up to 32 times.
 - Once a script has failed, the exit code is 1, even if it then can't be saved or shrunk, or another
   script that ran beside it had no verdict.
 - A signal or a closed pipe ends a run as it does any program, but a failure that has been found is

@@ -12,6 +12,9 @@ const replays_to_keep = 3
 // Among many tries, some pass that test by luck. So the answer gets this many more.
 pub const final_replays = 5
 
+// How often a script's last query may be asked.
+const query_counts = [1, 2, 4, 8, 16, 32]
+
 pub port Replays {
   play(script: Script) within forever -> ran(Outcome) | no_verdict(why: Text)
 }
@@ -36,12 +39,16 @@ pub fn shrink(original: Failing) -> Failing? {
 
   fault = original.failure.violation.fault
   script = original.script
-  var shrinker = Shrinker { fault, best: script, kept: [script] }
-  _ = shrinker.try_script(
-    simpler.without_steps(script, original.failure.steps_used, script.steps.size)
-  )
+  var shrinker = Shrinker {
+    fault,
+    best: script,
+    steps_used: original.failure.steps_used,
+    kept: [script],
+  }
+
   loop {
     count_before = shrinker.kept.size
+    shrinker.remove_unused_steps()
     _ = shrinker.try_script(simpler.with_fewer_clients(shrinker.best))
     shrinker.remove_steps()
     _ = shrinker.try_script(simpler.with_small_offsets(shrinker.best))
@@ -49,13 +56,30 @@ pub fn shrink(original: Failing) -> Failing? {
     if shrinker.kept.size == count_before { break }
   }
 
-  for candidate in reverse shrinker.kept {
-    if fails_each_time(candidate, fault, final_replays) is some(failure) {
-      return Failing { script: candidate, failure }
+  for kept in reverse shrinker.kept {
+    for candidate in ways_to_play(kept, fault) {
+      if fails_each_time(candidate, fault, final_replays) is some(failure) {
+        return Failing { script: candidate, failure }
+      }
     }
   }
 
   none
+}
+
+// A library may pick its blocker at random, and only sometimes pick a wrong one. A query changes
+// nothing, so asking it again makes that failure reliable. The surest way to play comes last.
+fn ways_to_play(script: Script, fault: Fault) -> List<Script> {
+  if fault is :wrong_blocker | :missed_blocker
+      and script.steps.last() is some(last)
+      and last.request is :query(_) {
+    query_counts.map(count => Script {
+      ..script,
+      steps: script.steps + List.filled(count - 1, last),
+    })
+  } else {
+    [script]
+  }
 }
 
 // Whether each of the last `count` plays was of this script, and had this fault.
@@ -78,15 +102,22 @@ spec fn has_missed(fault: Fault) -> Bool {
   }
 }
 
-// `kept` has each script that has been the best, oldest first.
-type Shrinker { fault: Fault, best: Script, kept: List<Script> }
+// `best` last failed after `steps_used` steps. `kept` has each script that has been the best,
+// oldest first.
+type Shrinker { fault: Fault, best: Script, steps_used: Size, kept: List<Script> }
 
 fn Shrinker.try_script(edit self, candidate: Script) -> Bool {
   if candidate == @best or candidate.steps.is_empty() { return false }
-  if fails_each_time(candidate, @fault, replays_to_keep) is none { return false }
+  ways = ways_to_play(candidate, @fault)
+  failure = fails_each_time(ways[ways.size - 1], @fault, replays_to_keep) else return false
   @best = candidate
+  @steps_used = min(failure.steps_used, candidate.steps.size)
   @kept.push(candidate)
   true
+}
+
+fn Shrinker.remove_unused_steps(edit self) {
+  _ = @try_script(simpler.without_steps(@best, @steps_used, @best.steps.size))
 }
 
 // Tries leaving out each half, then each quarter, and so on down to single steps.
