@@ -7,7 +7,7 @@
 // it freed has either replied or lost the lock to another.
 pub module
 
-import ../model/holdings { Lock }
+import ../model/holdings { Lock, Mode }
 import ../model/locks { Client, Locks }
 import ../script/steps { Request, Step }
 import ./replies { ProcessId, Reply }
@@ -225,6 +225,19 @@ pub fn Referee.note_reply(edit self, client: Client, reply: Reply?, now: Monoton
   // A reply is only kept for later while another is owed that may come at once.
   claim if succeeds { @calls.all(call => call.reply is none) or @expects_reply() }
 
+  // A byte only changes hands if its client asked for that, and has said `ok`.
+  claim every owner in 0..@ids.size {
+    every byte: Int {
+      every mode: Mode {
+        @locks.held[owner].holds(byte, mode) == (old @locks).held[owner].holds(byte, mode)
+          or any call in old @calls {
+            (call.reply == :ok or (call.client == client and reply == :ok))
+              and call.is_for(owner, byte)
+          }
+      }
+    }
+  }
+
   // Nothing but an `ok` changes the model.
   claim if reply != :ok and (old @calls).all(call => call.reply != :ok) { @locks == old @locks }
 
@@ -310,6 +323,15 @@ fn Referee.judge_waiters(edit self, now: MonotonicTime) {
     @is_stuck() and any call in @calls { call.client == violation.client and call.reply == :ok }
   }
 
+  claim every owner in 0..@ids.size {
+    every byte: Int {
+      every mode: Mode {
+        @locks.held[owner].holds(byte, mode) == (old @locks).held[owner].holds(byte, mode)
+          or any call in old @calls { call.reply == :ok and call.is_for(owner, byte) }
+      }
+    }
+  }
+
   @apply_grants()
   for edit call in @calls {
     is_blocked = @locks.is_blocked(call.client, call.wanted())
@@ -344,6 +366,15 @@ fn Referee.apply_grants(edit self) {
   }
 
   claim if (old @calls).all(call => call.reply != :ok) { @locks == old @locks }
+
+  claim every owner in 0..@ids.size {
+    every byte: Int {
+      every mode: Mode {
+        @locks.held[owner].holds(byte, mode) == (old @locks).held[owner].holds(byte, mode)
+          or any call in old @calls { call.reply == :ok and call.is_for(owner, byte) }
+      }
+    }
+  }
 
   while @calls.find_where(
     call => call.reply == :ok and not @locks.is_blocked(call.client, call.wanted())
@@ -428,6 +459,11 @@ spec fn has_lock(locks: Locks, call: Call) -> Bool {
     and every byte in wanted.range.start..wanted.range.end {
       locks.held[call.client].holds(byte, wanted.mode)
     }
+}
+
+// Whether the call is this client's, and names this byte.
+spec fn Call.is_for(self, client: Client, byte: Int) -> Bool {
+  @client == client and @request.range().has(byte)
 }
 
 // Whether a reply is owed to a request that isn't waiting for a lock.
