@@ -222,6 +222,21 @@ pub fn Referee.note_reply(edit self, client: Client, reply: Reply?, now: Monoton
     }
   }
 
+  // A `timeout` is called early exactly when it comes more than 1 ms before its wait is over.
+  claim every call in old @calls {
+    if call.client == client and call.reply is none and call.may_wait() {
+      (fails Violation(violation) and violation.fault is :early_timeout)
+        == (reply == :timeout and now < call.sent_at + call.wait() - 1ms)
+    }
+  }
+
+  // A waiter is only blamed for sleeping on if it timed out, and nobody is in its way.
+  claim if fails Violation(violation) and violation.fault is :missed_wakeup {
+    any call in @calls {
+      call.client == violation.client and call.reply == :timeout and @is_free_for(call)
+    }
+  }
+
   // A reply is only kept for later while another is owed that may come at once.
   claim if succeeds { @calls.all(call => call.reply is none) or @expects_reply() }
 
@@ -329,6 +344,13 @@ fn Referee.judge_waiters(edit self, now: MonotonicTime) {
         @locks.held[owner].holds(byte, mode) == (old @locks).held[owner].holds(byte, mode)
           or any call in old @calls { call.reply == :ok and call.is_for(owner, byte) }
       }
+    }
+  }
+
+  claim if fails Violation(violation) { violation.fault is :conflicting_grant | :missed_wakeup }
+  claim if fails Violation(violation) and violation.fault is :missed_wakeup {
+    any call in @calls {
+      call.client == violation.client and call.reply == :timeout and @is_free_for(call)
     }
   }
 
@@ -474,6 +496,11 @@ spec fn Referee.expects_reply(self) -> Bool {
         and call.request.wanted() is some(wanted)
         and @locks.is_blocked(call.client, wanted))
   }
+}
+
+// Whether the model would give the call its lock.
+spec fn Referee.is_free_for(self, call: Call) -> Bool {
+  call.request.wanted() is some(wanted) and not @locks.is_blocked(call.client, wanted)
 }
 
 // Whether each request that has got `ok`, or still could, is blocked in the model.
