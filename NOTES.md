@@ -1,6 +1,13 @@
 # Notes
 
 ## Open questions
+- **How soon does a waiter have to get a lock that comes free?** Here any `ok` will do, even at the
+  end of the wait. So a library that never wakes its waiters passes, if it tries once more as the
+  wait runs out. Failing a slow grant would catch that, but would also fail a library that polls.
+- **Should a bug that shows by chance shrink to a script that only fails by chance?** Here it
+  doesn't, since a shrunk script has to fail five times in a row. So a bug such as an unlock that's
+  lost one time in ten takes minutes to shrink, and may be kept whole. Accepting a script that fails
+  once in many plays would shorten it, but every passing script would then take that many plays.
 - **Which library is tested?** The spec names none. The user supplies a helper program that calls
   theirs and speaks the protocol in README.md. A sample helper calls POSIX `fcntl`.
 - **Which rules does the library follow?** The model takes POSIX's. A process never conflicts with

@@ -1,5 +1,5 @@
 // The file that a failure is saved in. It has everything that a replay needs, apart from the
-// helper.
+// helper and the folder for the file to lock.
 pub module
 
 import ./generator { Count }
