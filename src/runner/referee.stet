@@ -122,6 +122,8 @@ pub fn Referee.note_sent(edit self, position: Size, step: Step, now: MonotonicTi
 
 // Call this once the step has gone out. The time for its reply runs from `now`.
 pub fn Referee.note_delivered(edit self, client: Client, now: MonotonicTime) {
+  claim @locks == old @locks
+
   for edit call in @calls {
     if call.client == client { call.delivered_at = now }
   }

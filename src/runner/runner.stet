@@ -65,6 +65,9 @@ pub fn run(script: Script, timeout: Duration) -> Outcome {
     succeeds and result is :failed(failure) and failure.violation == rejection
   }
 
+  // Nor does it pass if a reply was late, or a helper ended early.
+  claim if succeeds and result is :passed(_, _) { Game.listen never failed }
+
   // A script only passes once each of its steps has been played, in order, and its helpers have
   // ended.
   claim before Game.play(_, step) {
@@ -148,6 +151,7 @@ fn Game.play(edit self, step: Step) {
   claim Clients.send.calls.size <= 1
   claim if succeeds { Clients.send called or @referee.upgrades_unshared_byte(step) }
   claim every Referee.note_reply failed rejection { fails Violation(why) and why == rejection }
+  claim if succeeds { Game.listen never failed }
 
   // Waiting for this client alone would leave the other waits about to run out, and the next few
   // steps would race with them. That would make replays differ.
@@ -175,6 +179,7 @@ fn Game.play(edit self, step: Step) {
 // Listens until the model is up to date, but at least until `earliest`.
 fn Game.settle(edit self, earliest: MonotonicTime) {
   claim every Referee.note_reply failed rejection { fails Violation(why) and why == rejection }
+  claim if succeeds { Game.listen never failed }
 
   loop {
     if not @referee.is_settled() { @await_reply() } else if not @listen(earliest) { return }
@@ -183,6 +188,7 @@ fn Game.settle(edit self, earliest: MonotonicTime) {
 
 fn Game.await_all_replies(edit self) {
   claim every Referee.note_reply failed rejection { fails Violation(why) and why == rejection }
+  claim if succeeds { Game.listen never failed }
 
   while @referee.has_open_requests() { @await_reply() }
 }
