@@ -17,6 +17,18 @@ fn is_first_start() -> Bool {
   true
 }
 
+// The helper "sleeps" takes this many milliseconds over the request, in one play after another.
+fn plan_delays(request: Str, delays: [Int]) {
+  write_file("/tmp/{request}", delays.map(delay => "{delay} ").join(""))
+}
+
+fn sleep_as_planned(request: Str) {
+  plan = io.read_text("/tmp/{request}") catch io.Error { reason: :missing, .. } { return }
+  (delay, some(rest)) = plan.cut(' ') else panic("there are more plays than were planned")
+  io.save("/tmp/{request}", rest, durable: false)
+  _ = tasks.sleep(Duration.from_ms(delay.to_int() else panic("the plan has numbers")))
+}
+
 // A helper's name says how it behaves. Any that isn't listed is a good one.
 fn helper_main(name: Str) -> u8 {
   process = fake_library.Process { file: "{Env.args()[0]}", id: unix.Process.pid() }
@@ -31,6 +43,10 @@ fn helper_main(name: Str) -> u8 {
     "dawdles" => {
       _ = tasks.sleep(300ms)
       print("{fake_library.answer(process, line.utf8_lossy())}\n")
+    }
+    "sleeps" => {
+      sleep_as_planned(line.utf8_lossy())
+      print(if line.starts_with("query") { "busy\n" } else { "ok\n" })
     }
     "fills-its-line" => print("{"ok".pad_end(4095)}\n")
     "overfills-its-line" => print("{"ok".pad_end(4096)}\n")
@@ -113,6 +129,82 @@ test "a replay explains a failure" with Library = FakeLibrary { bug: :never_wake
         model: 0 holds exclusive 0 2
 
       """)
+  })
+}
+
+// Client 1 waits for a byte, which client 0 then unlocks. `grants` has the waiter's delays.
+fn replay_wait(wait: Int, grants: [Int], more_steps: Str = "") -> CommandResult {
+  request = "lock exclusive 0 1 wait {wait}"
+  plan_delays(request, grants)
+  write_file(
+    "script",
+    "clients 2\n0: lock exclusive 0 1\n1: {request}\n0: unlock 0 1\n{more_steps}",
+  )
+  run_command("replay script --helper sleeps")
+}
+
+fn play_of_wait(wait: Int) -> Text {
+  """
+    step 1, 0: lock exclusive 0 1
+      0 says ok
+      model: 0 holds exclusive 0 1
+    step 2, 1: lock exclusive 0 1 wait {wait}
+    step 3, 0: unlock 0 1
+      0 says ok
+      model: nothing is held
+      1 says ok
+      model: 1 holds exclusive 0 1
+
+    """
+}
+
+fn three_plays_of_wait(wait: Int) -> Text {
+  List.filled(3, play_of_wait(wait)).join("a grant was late, so playing again\n")
+}
+
+test "a grant that's late in three plays running fails the script" with scenarios {
+  with_tool(() => {
+    verdict = """
+      failed: the lock was only granted as its wait ran out, though it had been free for half of its wait
+        at step 2, 1: lock exclusive 0 1 wait 600
+        it said: ok
+        model: 1 holds exclusive 0 1
+
+      """
+    expect replay_wait(600, [600, 600, 600])
+      == CommandResult { exit_code: 1, stdout: three_plays_of_wait(600) + verdict }
+  })
+}
+
+test "a grant that's only late in two plays passes" with scenarios {
+  with_tool(() => {
+    expect replay_wait(1000, [1000, 1000, 300])
+      == CommandResult { stdout: "{three_plays_of_wait(1000)}passed\n" }
+  })
+}
+
+test "a grant isn't late if it comes sooner, or its lock came free late, or its wait is short"
+    with scenarios {
+  with_tool(() => {
+    (wait, unlock, grant) = each((2000, 0, 1200), (2000, 1400, 2000), (99, 0, 400))
+    plan_delays("unlock 0 1", [unlock])
+    expect replay_wait(wait, [grant]) == CommandResult { stdout: "{play_of_wait(wait)}passed\n" }
+  })
+}
+
+test "a play goes on after a late grant, and reports any other failure" with scenarios {
+  with_tool(() => {
+    rest = """
+      step 4, 0: query shared 0 1
+        0 says busy
+      failed: the reply doesn't answer the request
+        at step 4, 0: query shared 0 1
+        it said: busy
+        model: 1 holds exclusive 0 1
+
+      """
+    expect replay_wait(600, [600], "0: query shared 0 1")
+      == CommandResult { exit_code: 1, stdout: play_of_wait(600) + rest }
   })
 }
 

@@ -1,4 +1,5 @@
 // Linked with the sample helper by --wrap=fcntl, this gives it the bug that $BUG names.
+#include <errno.h>
 #include <fcntl.h>
 #include <stdlib.h>
 #include <string.h>
@@ -21,6 +22,13 @@ int __wrap_fcntl(int file, int command, struct flock *range) {
   if (has_bug("weak-exclusive") && command != F_GETLK && !is_unlock) range->l_type = F_RDLCK;
   if (has_bug("never-wakes") && command == F_SETLKW)
     return __real_fcntl(file, F_SETLK, range) == 0 ? 0 : pause();
+  if (has_bug("looks-once-more") && command == F_SETLKW) {
+    if (__real_fcntl(file, F_SETLK, range) == 0) return 0;
+    pause();
+    if (__real_fcntl(file, F_SETLK, range) == 0) return 0;
+    errno = EINTR;
+    return -1;
+  }
   if (has_bug("crashes") && is_unlock) _exit(9);
 
   struct flock as_exclusive = *range;

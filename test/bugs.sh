@@ -35,6 +35,7 @@ check weak-exclusive 2 'a conflicting'
 check short-unlock 3 'conflicting'
 check 32-bit-offsets 2 'had been free' --bytes 1000000000000 --wait 30
 check never-wakes 3 'had been free' --wait 400 --steps 30
+check looks-once-more 3 'only granted as its wait ran out' --steps 30
 
 # Two locks and a query show this one by chance, and the query may have to be asked 16 times.
 check guesses 20 'was named' --wait 10
