@@ -208,6 +208,53 @@ test "a play goes on after a late grant, and reports any other failure" with sce
   })
 }
 
+// When a waiter says `ok`, beside the end of its wait.
+table Grant | millis_after: Int {
+  sooner    | -5
+  at_end    | 0
+  after_end | 30
+}
+
+type Wait = Int where 80 <= it <= 400
+
+// Clients 1 and 2 wait for the bytes that client 0 then unlocks. `plays` has their grants' times.
+test "a script fails exactly when one step's grant is late in three plays running" (
+  wait: Wait,
+  plays: [[Grant; 2]; 3],
+) with scenarios {
+  is_freed_in_time = each(true, false)
+  run_as_written()
+  with_tool(() => {
+    requests = ["lock shared 0 1 wait {wait}", "lock shared 1 1 wait {wait}"]
+    for at, request in requests {
+      plan_delays(request, plays.map(grants => wait + grants[at].millis_after))
+    }
+
+    plan_delays(
+      "unlock 0 2",
+      List.filled(3, if is_freed_in_time { wait / 4 } else { wait * 2 / 3 }),
+    )
+    lines = "0: lock exclusive 0 2\n1: {requests[0]}\n2: {requests[1]}\n0: unlock 0 2"
+    write_file("script", "clients 3\n{lines}")
+    result = run_command("replay script --helper sleeps")
+
+    // For each waiter, how many plays its grant is late in before the first in which it isn't.
+    streaks = [0, 1].map(at => if wait >= 100 and is_freed_in_time {
+      plays.find_where(grants => grants[at] is :sooner) else 3
+    } else {
+      0
+    })
+
+    expect result.stdout.count("so playing again") == min(max(streaks[0], streaks[1]), 2)
+    if streaks.find(3) is some(at) {
+      expect result.exit_code == 1
+        and result.stdout.contains("half of its wait\n  at step {at + 2},")
+    } else {
+      expect result.exit_code == 0
+    }
+  })
+}
+
 test "a replay stops at the first attempt that fails, or passes after the last" with scenarios {
   with_tool(() => {
     write_file("script", "clients 1\nattempts 3\n0: unlock 0 1")

@@ -13,6 +13,9 @@ grep -Eq '^passed: .* [1-9][0-9]* granted, [1-9][0-9]* timed out, [1-9][0-9]* de
 "$PROGRAM" run --helper ./helper --dir locks --seed 1 --scripts 8 --bytes 9223372036854775807
 "$PROGRAM" run --helper ./helper --dir locks --seed 1 --scripts 40 --jobs 20 --wait 2 --bytes 4
 
+# So many jobs keep the machine and the tester busy, which mustn't make a grant count as late.
+"$PROGRAM" run --helper ./helper --dir locks --seed 1 --scripts 256 --jobs 256 --timeout 60000
+
 # A helper has ended even if something that it started still has its streams.
 printf '#!/bin/sh\nsleep 3 &\nexec ./helper "$1"\n' > forks
 chmod +x forks

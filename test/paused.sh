@@ -23,6 +23,22 @@ for seed in 1 2 3 4 5 6 7 8; do
   [ "$(cat out$seed)" = "running 100 scripts from seed $seed" ] || { cat out$seed; exit 1; }
 done
 
+# In every play, this helper grants a lock well in time, but stops the tester until the wait is over.
+cat > hides <<'END'
+#!/bin/sh
+echo "ready $$"
+while read -r request; do
+  sleep "$DELAY"
+  kill -STOP $PPID
+  echo ok
+  sleep 0.4
+  kill -CONT $PPID
+done
+END
+chmod +x hides
+printf 'clients 1\n0: lock shared 0 1 wait 400\n' > script
+for delay in 0 0.1 0.25; do DELAY=$delay "$PROGRAM" replay script --helper ./hides; done
+
 # This helper stops the tester as it exits, and leaves a process behind that has its streams.
 cat > stops <<'END'
 #!/bin/sh
