@@ -1,9 +1,6 @@
 # Notes
 
 ## Open questions
-- **How soon does a waiter have to get a lock that comes free?** Here any `ok` will do, even at the
-  end of the wait. So a library that never wakes its waiters passes, if it tries once more as the
-  wait runs out. Failing a slow grant would catch that, but would also fail a library that polls.
 - **Should a bug that shows by chance shrink to a script that only fails by chance?** Here it
   doesn't, since a shrunk script has to fail five times in a row. So a bug such as an unlock that's
   lost one time in ten takes minutes to shrink, and may be kept whole. Accepting a script that fails
@@ -34,6 +31,8 @@
 6. A correct library isn't blamed for the order in which replies arrive, or for which waiter it
    picks.
 7. A failure is saved with its seed, and the same seed and options always give the same script.
+8. A correct library isn't blamed for a late grant, even with `--jobs 256` on a busy machine, or
+   when the tester is paused.
 
 ## Other rules
 - A reply is late once `--timeout` has passed, on top of its request's wait, and that ends the
@@ -41,6 +40,13 @@
   written, and the tester listens for 50 ms more before it blames anyone, so that it can be paused.
 - `timeout` is wrong if it comes more than 1 ms early, or if the lock was free for the whole second
   half of the wait. For a library that's slow to wake, raise `--wait`.
+- An `ok` is only a late grant if the tester looked for it in vain, no more than 11 ms before the
+  wait was over. Otherwise it may be the tester that was late.
+- A script with a late grant passes as soon as no step's grant has been late in every play so far.
+  Any other failure in those plays is reported in its place. A late grant's report has the earliest
+  step that was late in all three, and the model just after its grant in the third.
+- Those plays are one attempt. They count as one play when shrinking, and only the last counts in a
+  run's summary. `run` makes the second and third once no other script is running.
 - `deadlock` is accepted from any request that has been in a cycle of waiters, and is never
   required.
 - After a request that blocks, the script pauses for a fiftieth of its wait, so that it can go to

@@ -7,7 +7,7 @@ import io
 import streams { LineReader }
 import tasks
 import ./model/locks { Client }
-import ./runner/runner { Clients, Event, NoVerdict, Outcome }
+import ./runner/runner { Clients, Event, NoVerdict, Play }
 import ./script/steps { Millis, Script }
 
 // No reply is nearly this long. A helper that never ends its line mustn't fill the memory.
@@ -27,13 +27,13 @@ const last_look = read_after + 30ms
 pub data Setup { program: cli.Setting, folder: Path, shows_errors: Bool }
 
 // Each call has new processes and a new file, so nothing is left over from another script.
-pub fn play(setup: Setup, script: Script, timeout: Millis) -> Outcome {
+pub fn play(setup: Setup, script: Script, timeout: Millis) -> Play {
   file_changes.with_temp_folder_in(setup.folder, (name, _) => {
     file: Path = "{setup.folder}/{name}/records"
     io.save(file, "", durable: false)
 
     var helpers = Helpers { processes: Children<Client>.new(max_line_bytes) }
-    outcome = {
+    played = {
       for client in 0..script.clients { helpers.start(client, setup, file) }
       with Clients = edit helpers { runner.run(script, Duration.from_ms(timeout)) }
     } catch problem {
@@ -43,7 +43,7 @@ pub fn play(setup: Setup, script: Script, timeout: Millis) -> Outcome {
 
     // Dropping them would kill them too, but wouldn't wait until they had gone.
     helpers.processes.stop_all()
-    outcome
+    played
   })
 }
 

@@ -6,6 +6,7 @@ import cli
 import io
 import sockets
 import tasks
+import ./attempts
 import ./helpers { Setup }
 import ./report { Narrator, say }
 import ./runner/runner { Failure, NoVerdict, Trace }
@@ -87,12 +88,12 @@ fn replay(file: Path, setup: Setup) -> u8 {
 
 fn play_until_failure(saved: Reproducer, setup: Setup) -> Failure? {
   // It plays just what was saved, and finds nothing only if every attempt was made and passed.
-  claim before helpers.play(_, script, timeout) {
+  claim before attempts.make(_, script, timeout) {
     script == saved.script and timeout == saved.timeout
   }
 
   claim if succeeds and result is none {
-    helpers.play.calls.size == saved.attempts and helpers.play never returned :failed(_)
+    attempts.make.calls.size == saved.attempts and attempts.make never returned :failed(_)
   }
 
   for attempt in 0..saved.attempts {
@@ -101,7 +102,7 @@ fn play_until_failure(saved: Reproducer, setup: Setup) -> Failure? {
     }
 
     outcome = with Trace = Narrator.new(saved.script.clients) {
-      helpers.play(setup, saved.script, saved.timeout)
+      attempts.make(setup, saved.script, saved.timeout)
     }
 
     if outcome is :failed(failure) { return failure }

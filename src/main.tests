@@ -1,5 +1,6 @@
 // These tests run the real main on a simulated machine, whose helper processes call a fake library.
 import io
+import sim
 import tasks
 import unix
 import server/scenarios {
@@ -23,10 +24,12 @@ fn plan_delays(request: Str, delays: [Int]) {
 }
 
 fn sleep_as_planned(request: Str) {
+  start = Clock.monotonic()  // The simulated disk takes time too.
   plan = io.read_text("/tmp/{request}") catch io.Error { reason: :missing, .. } { return }
   (delay, some(rest)) = plan.cut(' ') else panic("there are more plays than were planned")
   io.save("/tmp/{request}", rest, durable: false)
-  _ = tasks.sleep(Duration.from_ms(delay.to_int() else panic("the plan has numbers")))
+  end = start + Duration.from_ms(delay.to_int() else panic("the plan has numbers"))
+  _ = tasks.sleep(end - Clock.monotonic())
 }
 
 // A helper's name says how it behaves. Any that isn't listed is a good one.
@@ -192,6 +195,13 @@ test "a grant isn't late if it comes sooner, or its lock came free late, or its 
   })
 }
 
+test "another failure in a later play is reported in place of the late grant" with scenarios {
+  with_tool(() => {
+    result = replay_wait(600, each([600, 9000][..], [600, 600, 9000][..]))
+    expect result.exit_code == 1 and result.stdout.contains("failed: no reply came in time")
+  })
+}
+
 test "a play goes on after a late grant, and reports any other failure" with scenarios {
   with_tool(() => {
     rest = """
@@ -225,6 +235,7 @@ test "a script fails exactly when one step's grant is late in three plays runnin
   is_freed_in_time = each(true, false)
   run_as_written()
   with_tool(() => {
+    sim.set_max_delay(0ms)  // Or a grant that's planned to be just in time wouldn't be.
     requests = ["lock shared 0 1 wait {wait}", "lock shared 1 1 wait {wait}"]
     for at, request in requests {
       plan_delays(request, plays.map(grants => wait + grants[at].millis_after))
@@ -365,6 +376,19 @@ test "a correct library passes, and the number of jobs changes nothing" with sce
       """
     expect result == CommandResult { stdout: expected }
     expect read_file("failures/seed-1.txt") is none
+  })
+}
+
+test "a script that's played again for a late grant counts once in the summary" with scenarios {
+  with_tool(() => {
+    shape = Shape { clients: 1, steps: 1, bytes: 1, wait: 100 }
+    requests = List.filled_by(99, seed => generator.generate(u64(seed), shape).steps[0].request)
+    seed = requests.find_where(request => request.wait() is not none) else panic("some wait")
+    request = requests[seed].line()
+    plan_delays(request, [100, 100, 0])
+    options = "--seed {seed} --scripts 1 --clients 1 --steps 1 --bytes 1"
+    expect run_command("run --helper sleeps {options}").stdout.contains("\npassed: 1 step;")
+    expect read_file("/tmp/{request}") == ""
   })
 }
 

@@ -54,4 +54,9 @@ pub Narrator is Trace {
     say("  model: {describe_locks(model)}")
     @shown = model
   }
+
+  fn playing_again(edit self) {
+    say("a grant was late, so playing again")
+    @shown = Locks.new(@shown.held.size)
+  }
 }

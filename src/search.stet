@@ -2,10 +2,11 @@
 // fails.
 import io
 import tasks
+import ./attempts
 import ./helpers { Setup }
 import ./report { say }
 import ./runner/referee { Waits }
-import ./runner/runner { NoTrace, NoVerdict, Outcome, Trace }
+import ./runner/runner { NoTrace, NoVerdict, Outcome, Play, Trace }
 import ./script/generator { Count, Shape }
 import ./script/reproducer { Reproducer }
 import ./script/steps { Millis, Script }
@@ -39,33 +40,50 @@ pub fn Search.find_failure(self) -> Found? {
     size = min(@jobs, @scripts - totals.scripts)
     seeds = List.filled_by(size, offset => @first_seed +% u64(totals.scripts + offset))
     scripts = seeds.map(seed => generator.generate(seed, @shape))
-    outcomes = tasks.map(scripts, script => @play(script))
-    for at, outcome in outcomes {
-      match outcome {
+    first_plays = tasks.map(scripts, script => @play(script))
+    var problem: Text? = none
+    for at, first in first_plays {
+      // Any more plays are made one at a time, so that the other jobs can't make a grant late.
+      match @finish_attempt(first, scripts[at]) {
         :ran(:passed(steps_sent, waits)) => totals.add(steps_sent, waits)
         :ran(:failed(failure)) => return Found {
           seed: seeds[at],
           failing: Failing { script: scripts[at], failure },
         }
-        :no_verdict(_) => {}
+        :no_verdict(why) => problem = problem else why
       }
     }
 
     // A failure is a verdict, even if the script beside it couldn't be run.
-    for outcome in outcomes {
-      if outcome is :no_verdict(why) { fail Stopped { why } }
-    }
+    if problem is some(why) { fail Stopped { why } }
   }
 
   say(totals.summary())
   none
 }
 
-type Played = ran(Outcome) | no_verdict(why: Text)
+type Ran<T> = ran(T) | no_verdict(why: Text)
 
 // This doesn't fail, because that would cancel the other jobs.
-fn Search.play(self, script: Script) -> Played {
-  :ran(with Trace = NoTrace {} { helpers.play(@setup, script, @timeout) } catch e {
+fn Search.play(self, script: Script) -> Ran<Play> {
+  @catch_problems(() => with Trace = NoTrace {} { helpers.play(@setup, script, @timeout) })
+}
+
+fn Search.finish_attempt(self, first: Ran<Play>, script: Script) -> Ran<Outcome> {
+  match first {
+    :ran(play) => @catch_problems(() => with Trace = NoTrace {} {
+      attempts.finish(play, @setup, script, @timeout)
+    })
+    :no_verdict(why) => :no_verdict(why)
+  }
+}
+
+fn Search.attempt(self, script: Script) -> Ran<Outcome> {
+  @catch_problems(() => with Trace = NoTrace {} { attempts.make(@setup, script, @timeout) })
+}
+
+fn Search.catch_problems<T>(self, work: fn() -> T fails io.Error | NoVerdict) -> Ran<T> {
+  :ran(work() catch e {
     return :no_verdict(match e {
       io.Error(error) => error.unquoted()
       NoVerdict(problem) => helpers.describe_problem(problem, @setup.program)
@@ -125,13 +143,13 @@ Replayer is Replays {
   fn play(self, script: Script) -> Replays.play {
     // The outcome is that of this very script, on real helpers, with the timeout that's saved.
     claim if result is :ran(outcome) {
-      last helpers.play(_, played, timeout) returned real
+      last attempts.make(_, played, timeout) returned real
         and played == script
         and timeout == @search.timeout
         and real == outcome
     }
 
-    match @search.play(script) {
+    match @search.attempt(script) {
       :ran(outcome) => :ran(outcome)
       :no_verdict(why) => :no_verdict(why)
     }

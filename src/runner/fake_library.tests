@@ -16,6 +16,7 @@ pub type Bug =
   | unlocks_everything
   | refusal_drops_the_lock
   | never_wakes
+  | only_looks_at_the_end
   | gives_up_early
   | cries_deadlock
 
@@ -130,10 +131,16 @@ fn acquire(process: Process, wanted: Lock, wait: Millis?) -> Text {
 
   Library.set_waiting(process, wanted)
   patience = Duration.from_ms(if Library.has_bug(:gives_up_early) { millis / 2 } else { millis })
-  is_granted = changed.wait_until(
-    patience,
-    () => not Library.has_bug(:never_wakes) and Library.try_lock(process, wanted),
-  )
+  is_granted = if Library.has_bug(:only_looks_at_the_end) {
+    _ = tasks.sleep(patience)
+    Library.try_lock(process, wanted)
+  } else {
+    changed.wait_until(
+      patience,
+      () => not Library.has_bug(:never_wakes) and Library.try_lock(process, wanted),
+    )
+  }
+
   Library.set_waiting(process, none)
   if is_granted { "ok" } else { "timeout" }
 }

@@ -16,6 +16,14 @@ import ./violations { Fault, Violation }
 // A library that counts in milliseconds may round a wait down.
 const rounding = 1ms
 
+// The grant that ends a shorter wait is never called late.
+const shortest_timed_wait = 100ms
+
+// If this program is held up, it hears a prompt `ok` late. So a grant is only called late if its
+// client was found silent this long before it would be, or since. With no margin, that check would
+// race with the very grants that it's there for.
+const check_margin = 10ms
+
 // A request that has been sent, and hasn't been judged.
 data Call {
   step: Size,
@@ -29,6 +37,8 @@ data Call {
   was_blocked: Bool = false,
   was_deadlocked: Bool = false,
   free_since: MonotonicTime? = none,
+  // The latest time at which the client is known not to have replied.
+  silent_at: MonotonicTime,
 }
 
 fn Call.may_wait(self) -> Bool { @request.wait() is not none }
@@ -47,6 +57,14 @@ fn Call.violation(self, fault: Fault) -> Violation {
 fn Call.missed_its_wakeup(self) -> Bool {
   @free_since is some(time) and time <= @sent_at + @wait() / 2
 }
+
+fn Call.is_running_out(self, now: MonotonicTime) -> Bool { now >= @sent_at + @wait() - rounding }
+
+fn Call.may_be_granted_late(self) -> Bool {
+  @reply is none and @wait() >= shortest_timed_wait and @missed_its_wakeup()
+}
+
+fn Call.check_time(self) -> MonotonicTime { @delivered_at + @wait() - rounding - check_margin }
 
 // How the requests that had to wait have ended.
 pub data Waits { granted: Size = 0, timed_out: Size = 0, deadlocked: Size = 0 }
@@ -109,6 +127,7 @@ pub fn Referee.note_sent(edit self, position: Size, step: Step, now: MonotonicTi
     request: step.request,
     sent_at: now,
     delivered_at: now,
+    silent_at: now,
   }
 
   if call.may_wait() {
@@ -177,6 +196,31 @@ pub fn Referee.next_deadline(self) -> (MonotonicTime, Violation)? {
   call =
     try @calls.filter(open => open.reply is none).min_by(open => open.delivered_at + open.wait())
   (call.delivered_at + call.wait() + @timeout, call.violation(:no_reply))
+}
+
+// When to look for replies next, so as to tell whether a grant is late.
+pub fn Referee.next_check(self) -> MonotonicTime? {
+  @calls
+    .filter(call => call.may_be_granted_late() and call.silent_at < call.check_time())
+    .map(call => call.check_time())
+    .min()
+}
+
+// Call this if none of the replies that are owed had come by that time.
+pub fn Referee.note_silence(edit self, time: MonotonicTime) {
+  for edit call in @calls { call.silent_at = time }
+}
+
+// If an `ok` from the client now would be a late grant, returns its step's position, and the
+// model just after it.
+pub fn Referee.late_grant(self, client: Client, now: MonotonicTime) -> (Size, Locks)? {
+  call = try @calls.first_where(open => open.client == client)
+  was_silent = call.silent_at >= call.check_time()
+  if not (call.may_be_granted_late() and call.is_running_out(now) and was_silent) { return none }
+
+  var after = copy @locks
+  if not after.try_lock(client, call.wanted()) { panic("its lock is free") }
+  (call.step, after)
 }
 
 // Fails with a Violation if this reply is wrong, or shows that an earlier one was. `reply` is none
@@ -319,7 +363,7 @@ fn Referee.judge_attempt(edit self, client: Client, wanted: Lock, reply: Reply) 
 fn fault_in_ending(call: Call, reply: Reply, now: MonotonicTime) -> Fault? {
   match reply {
     :ok => none
-    :timeout => if now < call.sent_at + call.wait() - rounding { :early_timeout } else { none }
+    :timeout => if call.is_running_out(now) { none } else { :early_timeout }
     :deadlock => if call.was_deadlocked { none } else { :false_deadlock }
     :busy | :free | :held(_) => :bad_reply
   }

@@ -15,8 +15,8 @@ pub port Clients {
   // The client's time to answer starts as this returns, so the line mustn't be left in a buffer.
   send(client: Client, line: Str) within forever -> done
 
-  // On a last chance, a client is blamed if there's no event. So one that has already happened has
-  // to be returned, however long ago the deadline passed.
+  // `quiet` counts against a client, so a line that has already come has to be returned, however
+  // long ago the deadline passed. On a last chance, so does an end, since silence fails the script.
   next_event(deadline: MonotonicTime, is_last_chance: Bool) within forever -> Event
 
   // Like `send`, this takes effect before it returns.
@@ -29,6 +29,7 @@ pub port Trace {
   skipped(position: Size, step: Step)
   heard(client: Client, line: Str)
   model_is(locks: Locks)
+  playing_again()
 }
 
 pub data NoTrace {}
@@ -38,6 +39,7 @@ pub NoTrace is Trace {
   fn skipped(self, _position: Size, _step: Step) {}
   fn heard(self, _client: Client, _line: Str) {}
   fn model_is(self, _locks: Locks) {}
+  fn playing_again(self) {}
 }
 
 // `evidence` is what the client said, or how it ended. The script's first `steps_used` steps led
@@ -45,11 +47,15 @@ pub NoTrace is Trace {
 pub data Failure { violation: Violation, evidence: Text?, locks: Locks, steps_used: Size }
 pub type Outcome = passed(steps_sent: Size, Waits) | failed(Failure)
 
+// A late grant doesn't fail a play. Each is listed by its step's position, as the failure that it
+// is if it keeps happening.
+pub data Play { outcome: Outcome, late_grants: Map<Size, Failure> }
+
 // The script couldn't be run, so there's no verdict.
 pub type NoVerdict = not_ready(Client, why: Text) | interrupted
 
 // A reply may take `timeout`, on top of its request's wait. So may a client's start, and its end.
-pub fn run(script: Script, timeout: Duration) -> Outcome {
+pub fn run(script: Script, timeout: Duration) -> Play {
   claim never uses Clients.send except [Game.play]
   claim never uses Clients.next_event except [await_greetings, Game.listen, Game.await_exits]
 
@@ -62,11 +68,11 @@ pub fn run(script: Script, timeout: Duration) -> Outcome {
 
   // If it rejects one, the script fails for that reason.
   claim every Referee.note_reply failed rejection {
-    succeeds and result is :failed(failure) and failure.violation == rejection
+    succeeds and result.outcome is :failed(failure) and failure.violation == rejection
   }
 
   // Nor does it pass if a reply was late, or a helper ended early.
-  claim if succeeds and result is :passed(_, _) { Game.listen never failed }
+  claim if succeeds and result.outcome is :passed(_, _) { Game.listen never failed }
 
   // A script only passes once each of its steps has been played, in order, and its helpers have
   // ended.
@@ -74,7 +80,7 @@ pub fn run(script: Script, timeout: Duration) -> Outcome {
     Game.play.calls.size < script.steps.size and step == script.steps[Game.play.calls.size]
   }
 
-  claim if succeeds and result is :passed(_, _) {
+  claim if succeeds and result.outcome is :passed(_, _) {
     Game.play.calls.size == script.steps.size and Game.await_exits returned _
   }
 
@@ -84,16 +90,11 @@ pub fn run(script: Script, timeout: Duration) -> Outcome {
     game.await_all_replies()
     game.await_exits(script.clients, timeout)
   } catch Violation(violation) {
-    evidence = copy game.evidence.get(violation.client)
-    return :failed(Failure {
-      violation,
-      evidence,
-      locks: game.referee.locks,
-      steps_used: game.steps_used,
-    })
+    failure = game.failure(violation, game.referee.locks)
+    return Play { outcome: :failed(failure), late_grants: game.late_grants }
   }
 
-  :passed(game.steps_sent, game.referee.waits)
+  Play { outcome: :passed(game.steps_sent, game.referee.waits), late_grants: game.late_grants }
 }
 
 fn next_event(deadline: MonotonicTime, is_last_chance: Bool) -> Event {
@@ -133,6 +134,12 @@ type Game {
   evidence: Map<Client, Text> = Map(),
   steps_used: Size = 0,
   steps_sent: Size = 0,
+  late_grants: Map<Size, Failure> = Map(),
+}
+
+fn Game.failure(self, violation: Violation, locks: Locks) -> Failure {
+  evidence = copy @evidence.get(violation.client)
+  Failure { violation, evidence, locks, steps_used: @steps_used }
 }
 
 fn Game.play(edit self, step: Step) {
@@ -195,7 +202,10 @@ fn Game.await_all_replies(edit self) {
 
 fn Game.await_reply(edit self) {
   (deadline, _) = @referee.next_deadline() else panic("a request is judged once all have replies")
-  _ = @listen(deadline)
+  match @referee.next_check() {
+    some(time) => if not @listen(time) { @referee.note_silence(time) }
+    none => _ = @listen(deadline)
+  }
 }
 
 // Handles one event, or returns false if there's none by `until`. Fails if a reply is late first.
@@ -234,7 +244,12 @@ fn Game.listen(edit self, until: MonotonicTime) -> Bool {
 fn Game.hear(edit self, client: Client, line: Str) {
   Trace.heard(client, line)
   @evidence[client] = "it said: {line}"
-  @referee.note_reply(client, replies.parse_reply(line), Clock.monotonic())
+  (reply, now) = (replies.parse_reply(line), Clock.monotonic())
+  if reply == :ok and @referee.late_grant(client, now) is some((step, locks)) {
+    @late_grants[step] = @failure(Violation { fault: :late_grant, client, step }, locks)
+  }
+
+  @referee.note_reply(client, reply, now)
   Trace.model_is(@referee.locks)
 }
 

@@ -32,6 +32,10 @@ fn greeted(events: [(Int, Event)]) -> Canned {
 }
 
 fn play(edit clients: Canned, lines: Str, count: Int = 2) -> Outcome {
+  full_play(edit clients, lines, count).outcome
+}
+
+fn full_play(edit clients: Canned, lines: Str, count: Int) -> Play {
   sim.set_max_delay(0ms)  // The canned events keep to their times, whatever has been sent.
   script = reproducer.parse("clients {count}\n{lines}").script
   with Clients = edit clients, Trace = NoTrace {} { run(script, 1s) }
@@ -125,6 +129,73 @@ test "a failure has its own client's step and words, and counts the steps that w
     and silence.violation == Violation { fault: :no_reply, client: 0, step: 2 }
     and silence.evidence is none
     and silence.steps_used == 3
+}
+
+// Plays the lines on three clients, which give these replies and then end cleanly.
+fn late_grants(lines: Str, said: [(Int, Client, Str)]) -> List<Failure> {
+  var events: List<(Int, Event)> = [(0, :said(2, "ready 12"))]
+  for (millis, client, line) in said { events.push((millis, :said(client, line))) }
+  for client in 0..3 { events.push((900, :ended(client, true, ""))) }
+  var clients = greeted(events)
+  played = full_play(edit clients, lines, 3)
+  expect played.outcome is :passed(_, _)
+  played.late_grants.values()
+}
+
+test "a grant is late from 1 ms before the end of a long wait, if its lock was free for half" {
+  (wait, freed, granted) = (each(99, 100, 200), each(49, 50, 51, 100, 101), each(-2, -1, 0, 300))
+  if freed < wait + granted {
+    lines = "0: lock shared 0 1\n1: lock exclusive 0 1 wait {wait}\n0: unlock 0 1"
+    found = late_grants(lines, [(0, 0, "ok"), (freed, 0, "ok"), (wait + granted, 1, "ok")])
+    expect found.size == if wait >= 100 and 2 * freed <= wait and granted >= -1 { 1 } else { 0 }
+  }
+}
+
+test "a grant is late even if nothing was ever in its way" {
+  found = late_grants("1: unlock 0 1\n0: lock shared 0 1 wait 100", [(0, 1, "ok"), (100, 0, "ok")])
+  expect found is [late] and late.violation == Violation { fault: :late_grant, client: 0, step: 1 }
+}
+
+test "a grant isn't late if another waiter had the lock for part of the second half" {
+  lines = """
+    0: lock exclusive 0 1
+    1: lock exclusive 0 1 wait 100
+    2: lock exclusive 0 1 wait 800
+    0: unlock 0 1
+    2: unlock 0 1
+    """
+  said: [(Int, Client, Str)] = [
+    (0, 0, "ok"),
+    (20, 0, "ok"),
+    (95, 2, "ok"),
+    (96, 2, "ok"),
+    (100, 1, "ok"),
+  ]
+  expect late_grants(lines, said).is_empty()
+}
+
+// Client 1's grant turns its exclusive lock into a shared one, which lets client 2 in.
+test "a late grant has the model just after it, and the steps that had been used" {
+  lines = """
+    0: lock exclusive 0 1
+    1: lock exclusive 1 1
+    1: lock shared 0 2 wait 100
+    2: lock shared 1 1 wait 100
+    0: unlock 0 1
+    1: unlock 0 2
+    """
+  said: [(Int, Client, Str)] = [
+    (0, 0, "ok"),
+    (1, 1, "ok"),
+    (9, 0, "ok"),
+    (103, 2, "ok"),
+    (104, 1, "ok"),
+    (105, 1, "ok"),
+  ]
+  expect late_grants(lines, said) is [late]
+    and late.violation.step == 2
+    and late.steps_used == 5
+    and late.locks.held.map(holdings => holdings.locks.size) == [0, 1, 0]
 }
 
 test "a helper has to last until its input ends, and then end cleanly" {

@@ -6,7 +6,7 @@ import ../model/locks { Client, Locks }
 import ../script/generator { Shape }
 import ../script/steps { Millis, Script, Step }
 import ./fake_library { Bug, FakeLibrary, Library, Process, file_size }
-import ./runner { Clients, Event, Outcome, Trace }
+import ./runner { Clients, Event, Play, Trace }
 import ./violations { Fault }
 
 const client_count = 4
@@ -46,7 +46,8 @@ fn Mail.take_event(edit self) -> Event? {
 
 fn Mail.is_in_turn(self) -> Bool { Set.of(@unanswered).size == @unanswered.size }
 
-// Each call may hold the tester up for `stall`, before it does anything.
+// Each call may hold the tester up for `stall`, before it does anything, or before it returns an
+// event.
 type FakeClients { stall: Duration }
 
 fn FakeClients.maybe_stall(self) {
@@ -61,12 +62,14 @@ FakeClients is Clients {
   }
 
   fn next_event(self, deadline: MonotonicTime, _is_last_chance: Bool) -> Clients.next_event {
+    @maybe_stall()
     var event: Event? = none
     _ = posted.wait_until(deadline - Clock.monotonic(), () => {
       event = Wires.take_event()
       event is not none
     })
 
+    @maybe_stall()
     :ok(event else :quiet)
   }
 
@@ -102,6 +105,7 @@ Watcher is Trace {
   fn skipped(self, _position: Size, _step: Step) {}
   fn heard(self, _client: Client, _line: Str) {}
   fn model_is(edit self, locks: Locks) { @model = locks }
+  fn playing_again(self) {}
 }
 
 fn modes_in(held: [Lock]) -> List<Mode?> {
@@ -132,7 +136,7 @@ fn has_no_conflict(model: Locks) -> Bool {
   true
 }
 
-fn play(seed: u64, wait: Millis, lag: Duration, stall: Duration = 0s) -> Outcome {
+fn play(seed: u64, wait: Millis, lag: Duration, stall: Duration = 0s) -> Play {
   script =
     generator.generate(seed, Shape { clients: client_count, steps: 60, bytes: file_size, wait })
 
@@ -146,7 +150,7 @@ fn play(seed: u64, wait: Millis, lag: Duration, stall: Duration = 0s) -> Outcome
 }
 
 // Plays the script while the simulation reorders its tasks, and watches the rules throughout.
-fn play_watched(seed: u64, wait: Millis, lag: Duration, stall: Duration = 0s) -> Outcome {
+fn play_watched(seed: u64, wait: Millis, lag: Duration, stall: Duration = 0s) -> Play {
   always(
     () => Wires.is_in_turn()
       and Trace.model.held.all(holdings => is_tidy(holdings.locks))
@@ -159,13 +163,18 @@ with Library = FakeLibrary {}, Wires = Mail {}, Trace = Watcher {}
 
 // The longest lag is more than a whole wait, so timeouts race with everything.
 test "a correct library passes, however its replies are delayed" (seed: u64) {
-  expect play_watched(seed, 100, each(0ms, 10ms, 150ms)) is :passed(_, _)
+  expect play_watched(seed, 100, each(0ms, 10ms, 150ms)).outcome is :passed(_, _)
   expect not Trace.has_differed
 }
 
 // A reply may take a minute, and the tester is held up for two.
 test "a correct library passes, however long the tester is held up" (seed: u64) {
-  expect play_watched(seed, 100, 10ms, stall: 2m) is :passed(_, _)
+  expect play_watched(seed, 100, 10ms, stall: 2m).outcome is :passed(_, _)
+}
+
+// The waits are far longer than the delays that the simulation adds to the clients.
+test "a prompt grant is never called late, wherever the tester is held up" (seed: u64) {
+  expect play_watched(seed, 60_000, 10ms, stall: 2m).late_grants.is_empty()
 }
 
 // A waiter that's wrongly granted can get in another client's way before its own reply arrives.
@@ -184,6 +193,7 @@ table faults_of(bug: Bug) -> [Fault] {
   :unlocks_everything     => signs_of_a_lost_lock
   :refusal_drops_the_lock => signs_of_a_lost_lock
   :never_wakes            => [:missed_wakeup]
+  :only_looks_at_the_end  => [:late_grant]
   :gives_up_early         => [:early_timeout]
   :cries_deadlock         => [:false_deadlock]
 }
@@ -194,8 +204,15 @@ test "each bug is found within a few scripts, and the model stays sound meanwhil
   bug = each(Bug.all)
   for seed in 0..30 {
     with Library = FakeLibrary { bug }, Wires = Mail {}, Trace = Watcher {} {
-      if play_watched(u64(seed), 60_000, 1ms) is :failed(failure) {
-        expect faults_of(bug).has(failure.violation.fault)
+      played = play_watched(u64(seed), 60_000, 1ms)
+      found = if played.outcome is :failed(failure) {
+        failure
+      } else {
+        played.late_grants.values().first()
+      }
+
+      if found is some(sign) {
+        expect faults_of(bug).has(sign.violation.fault)
         return
       }
     }

@@ -10,6 +10,7 @@ pub table Fault     | description: Str {
   missed_blocker    | "no blocker was named, though another client held a conflicting lock"
   early_timeout     | "the request timed out before its wait was over"
   missed_wakeup     | "the request timed out, though its lock had been free for half of its wait"
+  late_grant        | "the lock was only granted as its wait ran out, though it had been free for half of its wait"
   false_deadlock    | "a deadlock was reported, but the request wasn't in a cycle of waiters"
   no_reply          | "no reply came in time"
   bad_reply         | "the reply doesn't answer the request"
