@@ -13,7 +13,26 @@ pub fn make(setup: Setup, script: Script, timeout: Millis) -> Outcome {
 }
 
 // Makes whatever plays are needed after the `first`.
-pub fn finish(take first: Play, setup: Setup, script: Script, timeout: Millis) -> Outcome {
+pub fn finish(first: Play, setup: Setup, script: Script, timeout: Millis) -> Outcome {
+  claim before helpers.play(_, played, limit) { played == script and limit == timeout }
+  claim helpers.play.calls.size <= 2
+
+  // It only passes if every play did, and no step's grant was late in all of them.
+  claim if succeeds and result is :passed(_, _) {
+    first.outcome is :passed(_, _)
+      and (every helpers.play returned again { again.outcome is :passed(_, _) })
+      and every step: Size { not is_always_late(first, step) }
+  }
+
+  // It only fails if its last play did, or if one step's grant was late in three plays.
+  claim if succeeds and result is :failed(failure) {
+    first.outcome == result
+      or (last helpers.play returned again and again.outcome == result)
+      or (helpers.play.calls.size == 2
+        and last helpers.play returned third
+        and any step, late in third.late_grants { late == failure and is_always_late(first, step) })
+  }
+
   var latest = first, plays = 1
   var always_late = copy latest.late_grants
   while latest.outcome is :passed(_, _) and always_late.keys().min() is some(earliest) {
@@ -29,4 +48,9 @@ pub fn finish(take first: Play, setup: Setup, script: Script, timeout: Millis) -
   }
 
   latest.outcome
+}
+
+// Whether the step's grant was late in the first play, and in each one since.
+spec fn is_always_late(first: Play, step: Size) -> Bool {
+  first.late_grants.has(step) and every helpers.play returned again { again.late_grants.has(step) }
 }

@@ -214,6 +214,23 @@ pub fn Referee.note_silence(edit self, time: MonotonicTime) {
 // If an `ok` from the client now would be a late grant, returns its step's position, and the
 // model just after it.
 pub fn Referee.late_grant(self, client: Client, now: MonotonicTime) -> (Size, Locks)? {
+  claim if result is not none { @is_owed_by(client) }
+  claim every call in @calls {
+    if call.client == client and call.reply is none {
+      (result is not none)
+        == (call.wait() >= 100ms
+          and now >= call.sent_at + call.wait() - 1ms
+          and (call.free_since is some(time) and time <= call.sent_at + call.wait() / 2)
+          and call.silent_at >= call.delivered_at + call.wait() - 11ms)
+    }
+  }
+
+  claim every call in @calls {
+    if call.client == client and result is some((step, after)) {
+      step == call.step and follows(after, @locks, client, call.request, :ok)
+    }
+  }
+
   call = try @calls.first_where(open => open.client == client)
   was_silent = call.silent_at >= call.check_time()
   if not (call.may_be_granted_late() and call.is_running_out(now) and was_silent) { return none }

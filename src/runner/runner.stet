@@ -66,6 +66,12 @@ pub fn run(script: Script, timeout: Duration) -> Play {
       and reply == replies.parse_reply(line)
   }
 
+  // A client only counts as silent until a time if nothing had come by then. So a reply that was
+  // prompt isn't made late by this program's being held up.
+  claim before Referee.note_silence(_, time) {
+    last Clients.next_event(deadline, _) returned :ok(:quiet) and deadline == time
+  }
+
   // If it rejects one, the script fails for that reason.
   claim every Referee.note_reply failed rejection {
     succeeds and result.outcome is :failed(failure) and failure.violation == rejection
