@@ -539,7 +539,8 @@ test "an option that's out of range is refused" with scenarios {
   })
 }
 
-const steady_bugs: List<Bug> = Bug.all.filter(bug => bug != :guesses_the_blocker)
+const steady_bugs: List<Bug> =
+  Bug.all.filter(bug => bug is not :guesses_the_blocker | :loses_some_unlocks)
 
 test "each bug shrinks to a few steps, which fail again"
     with Library = FakeLibrary { bug: each(steady_bugs) }, scenarios {
@@ -573,6 +574,23 @@ test "a blocker that's only wrong by chance shrinks to a few steps, apart from r
     var shrunk = reproducer.parse(saved_text(saved_path(result))).script.steps
     shrunk.dedup()
     expect shrunk.size <= 4
+  })
+}
+
+test "an unlock that's lost one time in ten shrinks to a few steps, which fail again"
+    with Library = FakeLibrary { bug: :loses_some_unlocks }, scenarios {
+  run_as_written()
+  set_time_limit(120s)
+  with_tool(() => {
+    result = run_command("{small_run} --seed 1 --jobs 1")
+    text = saved_text(saved_path(result))
+    saved = reproducer.parse(text)
+    expect saved.script.steps.size <= 10
+    expect text.lines().first_where(line => line.starts_with("# It failed ")) is some(line)
+      and line.words().list() is [_, _, _, "5", "times", "in", plays, "plays."]
+      and plays.to_int() is some(count)
+      and saved.attempts == 20 * (count - 4)
+    expect run_command("replay {saved_path(result)} --helper good").exit_code == 1
   })
 }
 

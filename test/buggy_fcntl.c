@@ -10,9 +10,9 @@ int __real_fcntl(int file, int command, ...);
 
 static int has_bug(const char *name) { return strcmp(getenv("BUG"), name) == 0; }
 
-static int toss_coin(void) {
-  unsigned char byte;
-  return getrandom(&byte, 1, 0) == 1 && byte % 2;
+static int one_in(unsigned odds) {
+  unsigned number;
+  return getrandom(&number, sizeof number, 0) == sizeof number && number % odds == 0;
 }
 
 int __wrap_fcntl(int file, int command, struct flock *range) {
@@ -29,6 +29,7 @@ int __wrap_fcntl(int file, int command, struct flock *range) {
     errno = EINTR;
     return -1;
   }
+  if (has_bug("loses-unlocks") && is_unlock && one_in(10)) return 0;
   if (has_bug("crashes") && is_unlock) _exit(9);
 
   struct flock as_exclusive = *range;
@@ -36,7 +37,7 @@ int __wrap_fcntl(int file, int command, struct flock *range) {
   int result = __real_fcntl(file, command, range);
 
   // Half of the time, this names the first holder in the range, whether or not that one conflicts.
-  if (has_bug("guesses") && command == F_GETLK && range->l_type != F_UNLCK && toss_coin()) {
+  if (has_bug("guesses") && command == F_GETLK && range->l_type != F_UNLCK && one_in(2)) {
     *range = as_exclusive;
     return __real_fcntl(file, command, range);
   }

@@ -14,6 +14,7 @@ pub type Bug =
   | names_any_holder
   | guesses_the_blocker
   | unlocks_everything
+  | loses_some_unlocks
   | refusal_drops_the_lock
   | never_wakes
   | only_looks_at_the_end
@@ -101,7 +102,8 @@ pub fn answer(process: Process, line: Str) -> Text {
       reply
     }
     :unlock(range) => {
-      Library.unlock(process, range)
+      is_lost = Library.has_bug(:loses_some_unlocks) and Random.below(10) == 0
+      if not is_lost { Library.unlock(process, range) }
       "ok"
     }
     :query(wanted) => query(process, wanted)

@@ -191,6 +191,7 @@ table faults_of(bug: Bug) -> [Fault] {
   :names_any_holder       => [:wrong_blocker]
   :guesses_the_blocker    => [:wrong_blocker]
   :unlocks_everything     => signs_of_a_lost_lock
+  :loses_some_unlocks     => [:false_refusal, :wrong_blocker, :missed_wakeup, :false_deadlock]
   :refusal_drops_the_lock => signs_of_a_lost_lock
   :never_wakes            => [:missed_wakeup]
   :only_looks_at_the_end  => [:late_grant]
