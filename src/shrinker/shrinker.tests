@@ -4,6 +4,7 @@ import ../runner/referee { Waits }
 import ../runner/violations { Violation }
 import ../script/generator { Shape }
 import ../script/reproducer
+import ../script/steps
 
 // When a script fails its replay.
 type Rule =
@@ -151,6 +152,57 @@ test "a query that's only answered wrongly by chance shrinks to two steps, apart
     expect left.size <= if Replays.odds == 1 { 2 } else { 33 }
     left.dedup()
     expect left.size == 2
+  }
+}
+
+// Fails one time in `odds` at each unlock of a range that another client has used. If `only` is
+// set, no other unlock can fail.
+type Gambler { rng: random.Rng, odds: Int, fault: Fault, only: steps.Request? }
+
+fn risky_steps(script: Script) -> List<Size> {
+  var found = List<Size>()
+  for at, step in script.steps {
+    if step.request is :unlock(range)
+        and script.steps[..at].any(
+          other => other.client != step.client and other.request.range().overlaps(range)
+        ) {
+      found.push(at)
+    }
+  }
+
+  found
+}
+
+Gambler is Replays {
+  fn play(edit self, script: Script) -> Replays.play {
+    for at in risky_steps(script) {
+      if (@only is none or @only == script.steps[at].request) and @rng.below(@odds) == 0 {
+        return :ran(:failed(Failure { ..failure_of(@fault, script), steps_used: at + 1 }))
+      }
+    }
+
+    :ran(:passed(0, Waits {}))
+  }
+}
+
+type Odds = Int where 1 <= it <= 10
+
+// With many risky steps, a long script fails nearly every time, and only a short one doesn't.
+test "a bug that shows one time in ten, or more often, shrinks to ten steps or fewer" (
+  seed: u64,
+  odds: Odds,
+  fault: Fault,
+  has_one_cause: Bool,
+) {
+  script = generator.generate(seed, Shape { clients: 8, steps: 100, bytes: 64, wait: 100 })
+  last = risky_steps(script).last() else panic("a script this long has some")
+  only: steps.Request? = if has_one_cause { script.steps[last].request } else { none }
+  with Replays = Gambler { rng: random.new(seed), odds, fault, only } {
+    shortest =
+      shrink(Failing { script, failure: failure_of(fault, script) }) else panic("it wasn't shrunk")
+    expect shortest.script.steps.size <= 10 and not risky_steps(shortest.script).is_empty()
+    expect shortest.failure.violation.fault == fault
+    expect Replays.play.calls.size <= if odds == 1 { 300 } else { 6000 }
   }
 }
 
