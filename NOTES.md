@@ -1,10 +1,6 @@
 # Notes
 
 ## Open questions
-- **Should a bug that shows by chance shrink to a script that only fails by chance?** Here it
-  doesn't, since a shrunk script has to fail five times in a row. So a bug such as an unlock that's
-  lost one time in ten takes minutes to shrink, and may be kept whole. Accepting a script that fails
-  once in many plays would shorten it, but every passing script would then take that many plays.
 - **Which library is tested?** The spec names none. The user supplies a helper program that calls
   theirs and speaks the protocol in README.md. A sample helper calls POSIX `fcntl`.
 - **Which rules does the library follow?** The model takes POSIX's. A process never conflicts with
@@ -17,8 +13,8 @@
   two new requests inside the library at the same instant isn't looked for.
 - **How exact can a replay be?** It sends the same steps in the same order. Which blocker is named
   and which waiter wins are still the library's choice, and waits run on the real clock. So a
-  failure may not repeat on every play, and here a replay of a saved file makes up to 20 attempts. A
-  script that wasn't shrunk may fail too seldom even for that.
+  failure may not repeat on every play, and here a replay of a saved file makes several attempts. A
+  script that wasn't shrunk gets 20, and may fail too seldom even for that.
 
 ## Rules that must always hold
 1. After every step, the model's ranges for one process never overlap each other, and adjacent
@@ -60,10 +56,14 @@
 - Scripts' seeds count up from `--seed`. A run stops at a failure, and reports the earliest seed's.
 - The whole script is saved at once, and replaced when shrinking ends. An earlier run's file is
   never replaced, so a second failure of seed 5 goes in seed-5-2.txt.
-- A shrunk script has the original's kind of fault, and has failed at least five replays in a row,
-  each at its first attempt. If no script does, the whole one is kept. Each replay of a hang takes
-  `--timeout`, so lower that to shrink one.
-- If a query is only sometimes answered wrongly, the shrunk script ends by asking it up to 32 times.
+- A shrunk script has the original's kind of fault, and has had it five times in its last plays,
+  with fewer than 100 misses running. A miss is a play that passes or has another fault. If no
+  script does that, the whole one is kept. Each replay of a hang takes `--timeout`, so lower that to
+  shrink one.
+- A shrunk script's `attempts` is 20, and 20 more for each of those misses. Only a shrunk script's
+  file says how often it failed, and that counts just those last plays.
+- If a query is so seldom answered wrongly that asking it once won't do, the shrunk script ends by
+  asking it up to 32 times.
 - Once a script has failed, the exit code is 1, even if it then can't be saved or shrunk, or another
   script that ran beside it had no verdict.
 - A signal or a closed pipe ends a run as it does any program, but a failure that has been found is

@@ -401,6 +401,7 @@ test "the earliest seed's failure is saved, and fails again"
 
     saved = reproducer.parse(saved_text("failures/seed-1.txt"))
     expect saved.seed == 1 and saved.timeout == 700 and saved.attempts == 20
+    expect result.stdout.contains("\n# It failed 5 times in 5 plays.\n")
     expect run_command("replay failures/seed-1.txt --helper good").exit_code == 1
   })
 }

@@ -12,12 +12,12 @@ import ./script/reproducer { Reproducer }
 import ./script/steps { Millis, Script }
 import ./shrinker/shrinker { Failing, Replays, Stopped }
 
-// A library may choose its blockers and waiters at random, so a script may fail only some of the
-// time, and no number of failures in a row shows that it won't pass next. So the saved file asks
-// for several attempts. Whatever a script's chance p of failing, the chance that it fails the
-// shrinker's last five plays and then passes all of these is p^5 (1 - p)^20, or under 4 in a
-// million.
-const replay_attempts = 20
+// A script may fail only some of the time, and no number of failures shows that it won't pass next.
+// So the saved file asks for this many attempts, and as many again for each miss among the
+// shrinker's last plays. Whatever a script's chance p of failing, the chance that it gets its five
+// failures there and then passes every attempt is at most p^5 (1 - p)^20 / (1 - (1 - p)^21)^5, or
+// under 4 in a million.
+fn replay_attempts(misses: Size) -> Count { 20 * (1 + misses) }
 
 // The scripts' seeds count up from `first_seed`, and `jobs` of them run at once.
 pub data Search {
@@ -110,12 +110,13 @@ fn Totals.summary(self) -> Text {
 // closed pipe would cancel a plain save.
 pub fn Search.save_and_shrink(self, found: Found, folder: Path) {
   // What's written out is the script that was found, or the shrinker's answer for it.
-  claim before Search.reproducer_text(_, seed, written) {
+  claim before Search.reproducer_text(_, seed, written, misses) {
     seed == found.seed
       and if shrinker.shrink called {
         last shrinker.shrink(original) returned some(shortest)
           and original == found.failing
-          and written == shortest
+          and written == shortest.failing
+          and misses == shortest.misses
       } else {
         written == found.failing
       }
@@ -123,18 +124,17 @@ pub fn Search.save_and_shrink(self, found: Found, folder: Path) {
 
   Found { seed, failing } = found
   say("seed {seed} failed: {report.explain(failing.failure, failing.script)}")
-  name = as_cleanup(() => save_beside_others(folder, seed, @reproducer_text(seed, failing)))
+  name = as_cleanup(() => save_beside_others(folder, seed, @reproducer_text(seed, failing, none)))
   file: Path = "{folder}/{name}"
   say("saved in {file.display()}, and shrinking")
 
   shrunk = with Replays = Replayer { search: self } { shrinker.shrink(failing) }
-  some(shortest) = shrunk else return say("not shrunk, because it doesn't fail that way every time")
+  some(shortest) = shrunk else return say("not shrunk, because it fails that way too seldom")
 
-  text = @reproducer_text(seed, shortest)
+  text = @reproducer_text(seed, shortest.failing, shortest.misses)
   as_cleanup(() => io.save(file, text))
-  say(
-    "shrunk to {shortest.script.steps.size.with_noun("step", "steps")} in {file.display()}:\n\n{text}"
-  )
+  size = shortest.failing.script.steps.size
+  say("shrunk to {size.with_noun("step", "steps")} in {file.display()}:\n\n{text}")
 }
 
 type Replayer { search: Search }
@@ -156,14 +156,19 @@ Replayer is Replays {
   }
 }
 
-fn Search.reproducer_text(self, seed: u64, failing: Failing) -> Text {
+// `misses` is the shrinker's, or none for a script that has only been played once.
+fn Search.reproducer_text(self, seed: u64, failing: Failing, misses: Size?) -> Text {
   Shape { clients, steps: step_count, bytes, wait } = @shape
   options = "--clients {clients} --steps {step_count} --bytes {bytes} --wait {wait}"
-  comment = """
-    Failed: {report.explain(failing.failure, failing.script)}
-    Generated by: --seed {seed} --scripts 1 {options}
-    """
-  Reproducer { seed, timeout: @timeout, attempts: replay_attempts, script: failing.script }.text(
+  var comment = "Failed: {report.explain(failing.failure, failing.script)}\n"
+  if misses is some(count) {
+    failures = shrinker.final_failures
+    comment.add("It failed {failures} times in {failures + count} plays.\n")
+  }
+
+  comment.add("Generated by: --seed {seed} --scripts 1 {options}")
+  attempt_count = replay_attempts(misses else 0)
+  Reproducer { seed, timeout: @timeout, attempts: attempt_count, script: failing.script }.text(
     comment
   )
 }

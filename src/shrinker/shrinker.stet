@@ -6,11 +6,19 @@ import ../runner/violations { Fault }
 import ../script/steps { Script }
 import ./simpler
 
-// A library may fail by chance, so a simpler script has to fail this often in a row to be kept.
-const replays_to_keep = 3
+// A library may fail by chance, so a simpler script has to fail this often to be kept.
+const failures_to_keep = 3
 
-// Among many tries, some pass that test by luck. So the answer gets this many more.
-pub const final_replays = 5
+// Among many tries, some pass that test by luck. So the answer has to fail this often more.
+pub const final_failures = 5
+
+// A script is given up once it has missed the fault in too many plays running. That number is the
+// *patience*. Most simpler scripts never fail, and each takes that many plays, so they get only as
+// much as the bug seems to need, up to this.
+const most_patience = 50
+
+// The first script and the answer get more, since much is lost if they're given up.
+const long_patience = 100
 
 // How often a script's last query may be asked.
 const query_counts = [1, 2, 4, 8, 16, 32]
@@ -22,16 +30,28 @@ pub port Replays {
 pub data Failing { script: Script, failure: Failure }
 pub data Stopped { why: Text }
 
-// Returns none if no script fails reliably, not even the original.
-pub fn shrink(original: Failing) -> Failing? {
-  // The last five things that were replayed are the answer, and each failed as the original did.
+// It took `misses` plays without the fault to get the script's `final_failures`.
+pub data Shrunk { failing: Failing, misses: Size }
+
+// Returns none if the fault shows too seldom, even in the original.
+pub fn shrink(original: Failing) -> Shrunk? {
+  // The last things that were replayed are the answer. Five of them failed as the original did, and
+  // the rest are its misses.
   claim if succeeds and result is some(shrunk) {
-    ends_in_failures(Replays.play.calls, 5, shrunk.script, original.failure.violation.fault)
+    ends_in_plays(
+      Replays.play.calls,
+      5,
+      shrunk.misses,
+      shrunk.failing.script,
+      original.failure.violation.fault,
+    )
   }
 
   // The failure that's reported is the last of those.
   claim if succeeds and result is some(shrunk) {
-    last Replays.play returned :ran(:failed(failure)) and failure == shrunk.failure
+    last Replays.play returned :ran(:failed(failure))
+      and failure == shrunk.failing.failure
+      and failure.violation.fault == original.failure.violation.fault
   }
 
   // It only gives up if a replay has passed, or has had another fault.
@@ -46,20 +66,22 @@ pub fn shrink(original: Failing) -> Failing? {
     kept: [script],
   }
 
+  if not shrinker.start() { return none }
   loop {
-    count_before = shrinker.kept.size
+    before = (shrinker.kept.size, shrinker.patience)
     shrinker.remove_unused_steps()
     _ = shrinker.try_script(simpler.with_fewer_clients(shrinker.best))
     shrinker.remove_steps()
     _ = shrinker.try_script(simpler.with_small_offsets(shrinker.best))
     shrinker.simplify_requests()
-    if shrinker.kept.size == count_before { break }
+    if (shrinker.kept.size, shrinker.patience) == before { break }
   }
 
   for kept in reverse shrinker.kept {
     for candidate in ways_to_play(kept, fault) {
-      if fails_each_time(candidate, fault, final_replays) is some(failure) {
-        return Failing { script: candidate, failure }
+      trial = play_until_failures(candidate, fault, final_failures, long_patience)
+      if trial is :kept_failing(failure, misses) {
+        return Shrunk { failing: Failing { script: candidate, failure }, misses }
       }
     }
   }
@@ -82,18 +104,23 @@ fn ways_to_play(script: Script, fault: Fault) -> List<Script> {
   }
 }
 
-// Whether each of the last `count` plays was of this script, and had this fault.
-spec fn ends_in_failures(
+// Whether the last plays were all of this script, and `failures` of them had this fault, and the
+// other `misses` didn't.
+spec fn ends_in_plays(
   plays: [CallOf<Replays.play>],
-  count: Int,
+  failures: Int,
+  misses: Int,
   script: Script,
   fault: Fault,
 ) -> Bool {
-  0 <= count <= plays.size and every at in plays.size - count..plays.size {
-    plays[at].args.script == script
-      and plays[at].result is some(:ran(:failed(failure)))
-      and failure.violation.fault == fault
-  }
+  first = plays.size - failures - misses
+  0 <= first <= plays.size
+    and (every at in first..plays.size { plays[at].args.script == script })
+    and plays[first..].count(play => has_fault(play, fault)) == failures
+}
+
+spec fn has_fault(play: CallOf<Replays.play>, fault: Fault) -> Bool {
+  play.result is some(:ran(:failed(failure))) and failure.violation.fault == fault
 }
 
 spec fn has_missed(fault: Fault) -> Bool {
@@ -104,16 +131,47 @@ spec fn has_missed(fault: Fault) -> Bool {
 
 // `best` last failed after `steps_used` steps. `kept` has each script that has been the best,
 // oldest first.
-type Shrinker { fault: Fault, best: Script, steps_used: Size, kept: List<Script> }
+type Shrinker {
+  fault: Fault,
+  best: Script,
+  steps_used: Size,
+  kept: List<Script>,
+  patience: Int = 1,
+}
+
+// Finds out how often the fault shows. Returns false if that's too seldom to go on.
+fn Shrinker.start(edit self) -> Bool {
+  used = simpler.without_steps(@best, @steps_used, @best.steps.size)
+  (@is_new(used) and @keep_if_it_fails(used, long_patience))
+    or @keep_if_it_fails(@best, long_patience)
+}
+
+fn Shrinker.is_new(self, candidate: Script) -> Bool {
+  candidate != @best and not candidate.steps.is_empty()
+}
 
 fn Shrinker.try_script(edit self, candidate: Script) -> Bool {
-  if candidate == @best or candidate.steps.is_empty() { return false }
+  @is_new(candidate) and @keep_if_it_fails(candidate, @patience)
+}
+
+fn Shrinker.keep_if_it_fails(edit self, candidate: Script, patience: Int) -> Bool {
   ways = ways_to_play(candidate, @fault)
-  failure = fails_each_time(ways[ways.size - 1], @fault, replays_to_keep) else return false
-  @best = candidate
-  @steps_used = min(failure.steps_used, candidate.steps.size)
-  @kept.push(candidate)
-  true
+  match play_until_failures(ways[ways.size - 1], @fault, failures_to_keep, patience) {
+    :kept_failing(failure, misses) => {
+      if candidate != @best { @kept.push(candidate) }
+      @best = candidate
+      @steps_used = min(failure.steps_used, candidate.steps.size)
+
+      // A simpler script may fail as seldom as this one, so it gets as many plays as this one took.
+      @patience = if misses == 0 { 1 } else { min(failures_to_keep + misses, most_patience) }
+      return true
+    }
+    // A long script has many chances to fail, and so may hide how seldom a short one does.
+    :stopped_failing => @patience = min(2 * @patience, most_patience)
+    :never_failed => {}
+  }
+
+  false
 }
 
 fn Shrinker.remove_unused_steps(edit self) {
@@ -141,28 +199,40 @@ fn Shrinker.simplify_requests(edit self) {
   }
 }
 
-// Returns the last failure, if each of that many replays had this fault.
-fn fails_each_time(script: Script, fault: Fault, times: Int) -> Failure? {
-  claim if succeeds and result is not none {
-    ends_in_failures(Replays.play.calls, times, script, fault)
+type Trial = kept_failing(last: Failure, misses: Size) | stopped_failing | never_failed
+
+// Plays the script until it has had this fault that many times, or has missed it in `patience`
+// plays running.
+fn play_until_failures(script: Script, fault: Fault, times: Int, patience: Int) -> Trial {
+  require times >= 1
+  claim if succeeds and result is :kept_failing(_, misses) {
+    ends_in_plays(Replays.play.calls, times, misses, script, fault)
   }
 
-  claim if succeeds and result is some(latest) {
-    last Replays.play returned :ran(:failed(failure)) and failure == latest
+  claim if succeeds and result is :kept_failing(latest, _) {
+    last Replays.play returned :ran(:failed(failure))
+      and failure == latest
+      and failure.violation.fault == fault
   }
 
-  claim if succeeds and result is none and times > 0 { has_missed(fault) }
+  claim if succeeds and result is not :kept_failing(_, _) { has_missed(fault) }
 
-  var latest: Failure? = none
-  for done in 0..times {
-    invariant ends_in_failures(Replays.play.calls, done, script, fault)
+  var failures = 0, misses: Size = 0, misses_running = 0
+  loop {
+    invariant ends_in_plays(Replays.play.calls, failures, misses, script, fault)
 
-    :failed(failure) = replay(script) else return none
-    if failure.violation.fault != fault { return none }
-    latest = failure
+    if replay(script) is :failed(failure) and failure.violation.fault == fault {
+      failures += 1
+      misses_running = 0
+      if failures == times { return :kept_failing(failure, misses) }
+    } else {
+      misses += 1
+      misses_running += 1
+      if misses_running >= patience {
+        return if failures == 0 { :never_failed } else { :stopped_failing }
+      }
+    }
   }
-
-  latest
 }
 
 fn replay(script: Script) -> Outcome {

@@ -44,7 +44,7 @@ Judge is Replays {
       :wants_exclusive => script.steps.any(step => step.request.wanted()?.mode == :exclusive)
       :always => true
       :never_again => false
-      :reliable_down_to(size) => script.steps.size >= size or plays <= replays_to_keep
+      :reliable_down_to(size) => script.steps.size >= size or plays <= failures_to_keep
       :only_at_first(most) => plays <= most
       :different_below(size) => {
         if script.steps.size < size { return :ran(:failed(failure_of(:no_reply, script))) }
@@ -60,7 +60,7 @@ Judge is Replays {
 fn shrunk(seed: u64, rule: Rule) -> Script? {
   script = generator.generate(seed, Shape { clients: 5, steps: 40, bytes: 1 << 40, wait: 100 })
   with Replays = Judge { rule } {
-    shrink(Failing { script, failure: failure_of(:bad_reply, script) })?.script
+    shrink(Failing { script, failure: failure_of(:bad_reply, script) })?.failing.script
   }
 }
 
@@ -83,7 +83,7 @@ test "an upgrade becomes a plain lock if that fails too" {
   script = reproducer.parse("clients 3\n2: upgrade 10 5 wait 100").script
   with Replays = Judge { rule: :wants_exclusive } {
     shortest = shrink(Failing { script, failure: failure_of(:bad_reply, script) })
-    expect shortest?.script == reproducer.parse("clients 1\n0: lock exclusive 0 1").script
+    expect shortest?.failing.script == reproducer.parse("clients 1\n0: lock exclusive 0 1").script
   }
 }
 
@@ -106,14 +106,13 @@ test "one step is always left, so that the script can be saved and read" {
 
 test "a script that failed only by luck is given up for the last reliable one" {
   expect shrunk(1, :reliable_down_to(10))?.steps.size == 10
+  expect shrunk(1, :reliable_down_to(40))?.steps.size == 40
   expect shrunk(1, :never_again) is none
 }
 
 test "the answer has to fail five more times after the three that got it kept" {
   expect shrunk(1, :only_at_first(3 + 5))?.steps.size == 1
-
-  // Only the original wasn't played before its last five.
-  expect shrunk(1, :only_at_first(3 + 4))?.steps.size == 40
+  expect shrunk(1, :only_at_first(3 + 4)) is none
   expect shrunk(1, :only_at_first(4)) is none
 }
 
@@ -148,7 +147,7 @@ test "a query that's only answered wrongly by chance shrinks to two steps, apart
   fault = each(Fault.wrong_blocker, :missed_blocker)
   with Replays = Guesser { rng: random.new(seed), odds: each(1..=4), fault } {
     shortest = shrink(Failing { script, failure: failure_of(fault, script) })
-    var left = shortest?.script.steps else panic("it wasn't shrunk")
+    var left = shortest?.failing.script.steps else panic("it wasn't shrunk")
     expect left.size <= if Replays.odds == 1 { 2 } else { 33 }
     left.dedup()
     expect left.size == 2
@@ -185,6 +184,17 @@ Gambler is Replays {
   }
 }
 
+// Returns the answer for a script of the default shape, and the plays that it took.
+fn gamble(seed: u64, odds: Int, fault: Fault, has_one_cause: Bool) -> (Shrunk?, Size) {
+  script = generator.generate(seed, Shape { clients: 8, steps: 100, bytes: 64, wait: 100 })
+  last = risky_steps(script).last() else panic("a script this long has some")
+  only: steps.Request? = if has_one_cause { script.steps[last].request } else { none }
+  with Replays = Gambler { rng: random.new(seed), odds, fault, only } {
+    answer = shrink(Failing { script, failure: failure_of(fault, script) })
+    (answer, Replays.play.calls.size)
+  }
+}
+
 type Odds = Int where 1 <= it <= 10
 
 // With many risky steps, a long script fails nearly every time, and only a short one doesn't.
@@ -194,16 +204,16 @@ test "a bug that shows one time in ten, or more often, shrinks to ten steps or f
   fault: Fault,
   has_one_cause: Bool,
 ) {
-  script = generator.generate(seed, Shape { clients: 8, steps: 100, bytes: 64, wait: 100 })
-  last = risky_steps(script).last() else panic("a script this long has some")
-  only: steps.Request? = if has_one_cause { script.steps[last].request } else { none }
-  with Replays = Gambler { rng: random.new(seed), odds, fault, only } {
-    shortest =
-      shrink(Failing { script, failure: failure_of(fault, script) }) else panic("it wasn't shrunk")
-    expect shortest.script.steps.size <= 10 and not risky_steps(shortest.script).is_empty()
-    expect shortest.failure.violation.fault == fault
-    expect Replays.play.calls.size <= if odds == 1 { 300 } else { 6000 }
-  }
+  (answer, plays) = gamble(seed, odds, fault, has_one_cause)
+  Failing { script, failure } = answer?.failing else panic("it wasn't shrunk")
+  expect script.steps.size <= 10 and not risky_steps(script).is_empty()
+  expect failure.violation.fault == fault
+  expect plays <= if odds == 1 { 300 } else { 6000 }
+}
+
+test "a bug that's too rare is given up without trying any simpler script" {
+  (answer, plays) = gamble(1, 1_000_000, :no_reply, true)
+  expect answer is none and plays <= 2 * long_patience
 }
 
 test "one fault isn't traded for another" { expect shrunk(1, :different_below(7))?.steps.size == 7 }
