@@ -540,6 +540,23 @@ test "an option that's out of range is refused" with scenarios {
   })
 }
 
+test "options that would fill the memory are refused, before anything is printed or started"
+    with scenarios {
+  with_tool(() => {
+    too_many_jobs = "--jobs can't be over 1,024"
+    too_many_steps = "--jobs times --steps can't be over 10,000,000"
+    (options, message) = each(
+      ("--jobs 1025", too_many_jobs),
+      ("--jobs 4 --steps 2500001", too_many_steps),
+      ("--scripts 1000000000000 --jobs 1000000000000", too_many_jobs),
+      ("--scripts 1 --steps 1000000000000", too_many_steps),
+    )
+    result = run_command("run --helper starts-once {options}")
+    expect result.exit_code == 2 and result.stdout == "" and result.stderr.contains(message)
+    expect read_file("/tmp/started") is none
+  })
+}
+
 const steady_bugs: List<Bug> =
   Bug.all.filter(bug => bug is not :guesses_the_blocker | :loses_some_unlocks)
 
