@@ -557,6 +557,32 @@ test "options that would fill the memory are refused, before anything is printed
   })
 }
 
+// With no folder for its files, a run that isn't refused stops at its first script.
+fn is_refused(jobs: Count, steps: Count) -> Bool {
+  options = "--scripts 1 --clients 1 --jobs {jobs} --steps {steps}"
+  result = run_command("run --helper good --dir absent {options}")
+  expect result.exit_code == 2
+  result.stdout == "" and result.stderr.contains("--jobs")
+}
+
+test "a run is refused whenever it has too many jobs, or too many steps at once" (
+  jobs: Count,
+  steps: Count,
+) with scenarios {
+  with_tool(() => {
+    least_steps = if jobs > 1024 { 1 } else { 10_000_000 / jobs + 1 }
+    expect is_refused(jobs, least_steps) and is_refused(jobs, max(steps, least_steps))
+  })
+}
+
+test "a run that's just within those limits isn't refused" with scenarios {
+  run_as_written()
+  with_tool(() => {
+    (jobs, steps) = each((1024, 9765), (1000, 10_000))
+    expect not is_refused(jobs, steps)
+  })
+}
+
 const steady_bugs: List<Bug> =
   Bug.all.filter(bug => bug is not :guesses_the_blocker | :loses_some_unlocks)
 
