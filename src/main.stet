@@ -38,6 +38,9 @@ data RunOptions {
   jobs: Count = 4,  // how many scripts to run at once, each on its own file
   out: cli.File?,  // where to save a failure, if not in failures/
 }
+  // Each job's whole script is in memory at once.
+  where jobs <= 1024, "--jobs can't be over 1,024",
+    steps <= 10_000_000 / jobs, "--jobs times --steps can't be over 10,000,000"
 
 Options is cli.Cli {
   helper as "--helper PROGRAM", dir as "--dir FOLDER", command as "COMMAND"

@@ -16,6 +16,10 @@ grep -Eq '^passed: .* [1-9][0-9]* granted, [1-9][0-9]* timed out, [1-9][0-9]* de
 # So many jobs keep the machine and the tester busy, which mustn't make a grant count as late.
 "$PROGRAM" run --helper ./helper --dir locks --seed 1 --scripts 256 --jobs 256 --timeout 60000
 
+# The most jobs that are allowed, with one client each to stay within the limit on open files.
+"$PROGRAM" run --helper ./helper --dir locks --seed 1 --scripts 1024 --jobs 1024 --clients 1 \
+  --steps 20 --timeout 60000
+
 # A helper has ended even if something that it started still has its streams.
 printf '#!/bin/sh\nsleep 3 &\nexec ./helper "$1"\n' > forks
 chmod +x forks
