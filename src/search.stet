@@ -43,7 +43,8 @@ pub fn Search.find_failure(self) -> Found? {
     first_plays = tasks.map(scripts, script => @play(script))
     var problem: Text? = none
     for at, first in first_plays {
-      // Any more plays are made one at a time, so that the other jobs can't make a grant late.
+      // Any more plays are made one at a time. Other jobs can make a grant seem late, by starving
+      // its helper, or by keeping this program so busy that a look at the pipes misses the reply.
       match @finish_attempt(first, scripts[at]) {
         :ran(:passed(steps_sent, waits)) => totals.add(steps_sent, waits)
         :ran(:failed(failure)) => return Found {

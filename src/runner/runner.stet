@@ -15,8 +15,9 @@ pub port Clients {
   // The client's time to answer starts as this returns, so the line mustn't be left in a buffer.
   send(client: Client, line: Str) within forever -> done
 
-  // `quiet` counts against a client, so a line that has already come has to be returned, however
-  // long ago the deadline passed. On a last chance, so does an end, since silence fails the script.
+  // On a last chance, a client is blamed if there's no event. So one that has already happened has
+  // to be returned, however long ago the deadline passed. Any other `quiet` can make a grant late,
+  // so a line mustn't be missed then either, at least while no other script is being played.
   next_event(deadline: MonotonicTime, is_last_chance: Bool) within forever -> Event
 
   // Like `send`, this takes effect before it returns.
