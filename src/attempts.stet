@@ -9,6 +9,14 @@ const most_plays = 3
 pub fn make(setup: Setup, script: Script, timeout: Millis) -> Outcome {
   claim before helpers.play(_, played, limit) { played == script and limit == timeout }
 
+  // The outcome is the one that `finish` gives for this attempt's own first play.
+  claim before finish(first, _, _, _) {
+    helpers.play.calls.size == 1 and last helpers.play returned played and identical(played, first)
+  }
+
+  claim helpers.play.calls.size <= 3
+  claim if succeeds { last finish returned outcome and outcome == result }
+
   finish(helpers.play(setup, script, timeout), setup, script, timeout)
 }
 

@@ -23,7 +23,7 @@ for seed in 1 2 3 4 5 6 7 8; do
   [ "$(cat out$seed)" = "running 100 scripts from seed $seed" ] || { cat out$seed; exit 1; }
 done
 
-# Beside many jobs, a pause does make some prompt grants seem late. The later plays have to clear them.
+# Beside many jobs, a pause makes some prompt grants seem late. Later plays have to clear them.
 "$PROGRAM" run --helper ./helper --seed 1 --scripts 192 --jobs 64 --timeout 60000 &
 while kill -STOP $! 2> /dev/null; do
   sleep 0.12
@@ -32,7 +32,7 @@ while kill -STOP $! 2> /dev/null; do
 done
 wait $!
 
-# In every play, this helper grants a lock well in time, but stops the tester until the wait is over.
+# In every play, this helper grants a lock in time, but stops the tester until the wait is over.
 cat > hides <<'END'
 #!/bin/sh
 echo "ready $$"
