@@ -154,6 +154,17 @@ test "a query that's only answered wrongly by chance shrinks to two steps, apart
   }
 }
 
+test "a query that's too seldom wrong to be asked just once is repeated" {
+  script = generator.generate(1, Shape { clients: 5, steps: 60, bytes: 8, wait: 100 })
+  with Replays = Guesser { rng: random.new(1), odds: 200, fault: :wrong_blocker } {
+    shortest = shrink(Failing { script, failure: failure_of(:wrong_blocker, script) })
+    var left = shortest?.failing.script.steps else panic("it wasn't shrunk")
+    expect 2 < left.size <= 33
+    left.dedup()
+    expect left.size == 2
+  }
+}
+
 // Fails one time in `odds` at each unlock of a range that another client has used. If `only` is
 // set, no other unlock can fail.
 type Gambler { rng: random.Rng, odds: Int, fault: Fault, only: steps.Request? }
