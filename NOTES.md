@@ -8,13 +8,15 @@
   held locks block, so a library that refuses a request because another is queued fails.
 - **What is an upgrade?** Here it makes part of a shared lock exclusive, in one step. The client
   keeps the shared lock while it waits, and if it's refused.
-- **Should requests that don't wait race with each other?** Here they don't, so that failures
-  replay. One new step runs at a time, beside any number of blocked requests. So a bug that needs
-  two new requests inside the library at the same instant isn't looked for.
-- **How exact can a replay be?** It sends the same steps in the same order. Which blocker is named
-  and which waiter wins are still the library's choice, and waits run on the real clock. So a
-  failure may not repeat on every play, and here a replay of a saved file makes several attempts. A
-  script that wasn't shrunk gets 20, and may fail too seldom even for that.
+- **Should a bug that shows by chance, and needs no race, lose its `&`?** Only a bug that shows
+  every time may change its kind of fault, and only a race can have no order. So if that's how such
+  a bug first showed, its shrunk script keeps a race. `--races 0` finds it without one.
+- **Is it still a race if all its steps but one are skipped?** Here it's judged and reported as one,
+  though the summary doesn't count it.
+- **How exact can a replay be?** It sends the same steps in the same order. Which blocker is named,
+  and who wins a race or a wait, are still the library's choice, and waits run on the real clock. So
+  a failure may not repeat on every play, and here a replay of a saved file makes several attempts.
+  A script that wasn't shrunk gets 20, and may fail too seldom even for that.
 
 ## Rules that must always hold
 1. After every step, the model's ranges for one process never overlap each other, and adjacent
@@ -29,6 +31,8 @@
 7. A failure is saved with its seed, and the same seed and options always give the same script.
 8. A correct library isn't blamed for a late grant, even with `--jobs 256` on a busy machine, or
    when the tester is paused.
+9. A race is accepted exactly when some order of its steps explains the replies, so a correct
+   library is never blamed for who won.
 
 ## Other rules
 - A reply is late once `--timeout` has passed, on top of its request's wait, and that ends the
@@ -44,11 +48,21 @@
 - Those plays are one attempt. They count as one play when shrinking, and only the last counts in a
   run's summary. `run` makes the second and third once no other script is running.
 - `deadlock` is accepted from any request that has been in a cycle of waiters, and is never
-  required.
+  required. A racing step with a `wait` counts as a waiter from the start of its race.
 - After a request that blocks, the script pauses for a fiftieth of its wait, so that it can go to
-  sleep.
-- A step for a client that's still waiting is held back until every open wait has ended.
-- An upgrade is skipped unless the model says that its client holds all of the range shared.
+  sleep. After a race, that's the longest wait among its steps that are still blocked.
+- A step for a client that's still waiting is held back until every open wait has ended, and so is
+  the rest of its race.
+- An upgrade is skipped unless the model says that its client holds all of the range shared. The
+  rest of its race is still sent.
+- A race is judged once every request that's still open is blocked by what the replies so far have
+  left held. A waiter's `ok` that comes after that is judged as any waiter's is.
+- During a race, a waiter's lock counts as free from when the replies that free it have been heard.
+- Silence, a reply that doesn't answer its request, an early timeout, a false deadlock and a
+  helper's death are reported at once in a race too, with the model from before it. A missed wakeup
+  or a late grant has the model from after it.
+- A racing step counts as a blocked request that was granted if its lock was taken as the race began.
+- `--races 0` gives each seed the script that it had before there were races.
 - A helper fails the script if it ends early, exits with another code than 0, prints a line that
   wasn't asked for, or prints one of over 4,096 bytes with its newline. Before every client is
   ready, those mean no verdict.
@@ -56,10 +70,12 @@
 - Scripts' seeds count up from `--seed`. A run stops at a failure, and reports the earliest seed's.
 - The whole script is saved at once, and replaced when shrinking ends. An earlier run's file is
   never replaced, so a second failure of seed 5 goes in seed-5-2.txt.
-- A shrunk script has the original's kind of fault, and has had it five times in its last plays,
-  with fewer than 100 misses running. A miss is a play that passes or has another fault. If no
-  script does that, the whole one is kept. Each replay of a hang takes `--timeout`, so lower that to
-  shrink one.
+- A shrunk script has had its kind of fault five times in its last plays, with fewer than 100 misses
+  running. A miss is a play that passes or has another fault. If no script does that, the whole one
+  is kept. Each replay of a hang takes `--timeout`, so lower that to shrink one.
+- That kind of fault is the original's, with one exception. A bug that shows every time without a
+  race shrinks to a script with no `&`, which may have another kind if it had no misses.
+- A shrunk race keeps only the steps that it needs.
 - A shrunk script's `attempts` is 20, and 20 more for each of those misses. Only a shrunk script's
   file says how often it failed, and that counts just those last plays.
 - If a query is so seldom answered wrongly that asking it once won't do, the shrunk script ends by
