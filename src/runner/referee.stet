@@ -10,6 +10,7 @@ pub module
 import ../model/holdings { Lock, Mode }
 import ../model/locks { Client, Locks }
 import ../script/steps { Request, Step }
+import ./orders
 import ./replies { ProcessId, Reply }
 import ./violations { Fault, Violation }
 
@@ -353,19 +354,14 @@ fn Referee.judge_at_once(edit self, call: Call, reply: Reply) -> Fault? {
 
 fn Referee.fault_in_query(self, asker: Client, wanted: Lock, reply: Reply) -> Fault? {
   match reply {
-    :held(id) => if @names_blocker(id, asker, wanted) { none } else { :wrong_blocker }
+    :held(id) => if orders.names_blocker(@locks, @ids, id, asker, wanted) {
+      none
+    } else {
+      :wrong_blocker
+    }
     :free => if @locks.is_blocked(asker, wanted) { :missed_blocker } else { none }
     :ok | :busy | :timeout | :deadlock => :bad_reply
   }
-}
-
-// Any one blocker will do.
-fn Referee.names_blocker(self, id: ProcessId, asker: Client, wanted: Lock) -> Bool {
-  for named, its_id in @ids {
-    if its_id == id and @locks.is_blocker(named, asker, wanted) { return true }
-  }
-
-  false
 }
 
 fn Referee.judge_attempt(edit self, client: Client, wanted: Lock, reply: Reply) -> Fault? {

@@ -44,6 +44,11 @@ pub fn Request.wanted(self) -> Lock? {
   }
 }
 
+// The lock that the reply is about, whether it's wanted or only asked after.
+pub fn Request.subject(self) -> Lock? {
+  if self is :query(lock) { lock } else { @wanted() }
+}
+
 pub fn Request.line(self) -> Text {
   action = match self {
     :lock(lock, _) => "lock {lock.mode.name}"
