@@ -5,12 +5,15 @@
 // means that every open request is blocked. Nothing can then change until that step takes effect,
 // so it's judged first. The waiters' replies are kept until it has been, and until each waiter that
 // it freed has either replied or lost the lock to another.
+//
+// A race's steps are sent together, so none of them can be judged first. Every reply is kept, and
+// the model stays as it was, until each request that's still open is blocked.
 pub module
 
-import ../model/holdings { Lock, Mode }
+import ../model/holdings { Holdings, Lock, Mode }
 import ../model/locks { Client, Locks }
 import ../script/steps { Request, Step }
-import ./orders
+import ./orders { Move }
 import ./replies { ProcessId, Reply }
 import ./violations { Fault, Violation }
 
@@ -33,8 +36,8 @@ data Call {
   // The helper got it between these times, which are far apart if this program was held up.
   sent_at: MonotonicTime,
   delivered_at: MonotonicTime,
-  // The rest is only for a request that may wait.
   reply: Reply? = none,
+  // The rest is only for a request that may wait.
   was_blocked: Bool = false,
   was_deadlocked: Bool = false,
   free_since: MonotonicTime? = none,
@@ -53,6 +56,20 @@ fn Call.violation(self, fault: Fault) -> Violation {
   Violation { fault, client: @client, step: @step }
 }
 
+// A wait that ends without its lock changes nothing, and has rules of its own.
+fn Call.move(self) -> Move? {
+  reply = try @reply
+  if orders.is_answer(@request, reply) {
+    Move { client: @client, request: @request, reply }
+  } else {
+    none
+  }
+}
+
+fn Call.note_lock(edit self, is_blocked: Bool, now: MonotonicTime) {
+  @free_since = if is_blocked { none } else { @free_since else now }
+}
+
 // A wait can run out just as its lock comes free, so a library is only blamed if it had plenty of
 // time.
 fn Call.missed_its_wakeup(self) -> Bool {
@@ -67,19 +84,24 @@ fn Call.may_be_granted_late(self) -> Bool {
 
 fn Call.check_time(self) -> MonotonicTime { @delivered_at + @wait() - rounding - check_margin }
 
+// A step, and its position in the script.
+pub data Sent { position: Size, step: Step }
+
 // How the requests that had to wait have ended.
 pub data Waits { granted: Size = 0, timed_out: Size = 0, deadlocked: Size = 0 }
 
 pub type Referee {
   pub readonly locks: Locks,
   pub readonly waits: Waits = Waits {},
+  // The steps of the race that's yet to be judged, if there is one.
+  pub readonly race: List<Sent> = [],
   ids: List<ProcessId>,
   timeout: Duration,
   calls: List<Call> = [],
 }
   claim @ids.size == @locks.held.size
-  // Only a waiter's reply is ever kept.
-  claim every call in @calls { call.reply is none or call.may_wait() }
+  // Outside a race, only a waiter's reply is ever kept.
+  claim @is_racing() or every call in @calls { call.reply is none or call.may_wait() }
   // No client has two open requests.
   claim every later in 0..@calls.size {
     every earlier in 0..later { @calls[earlier].client != @calls[later].client }
@@ -92,10 +114,12 @@ pub fn Referee.new(take ids: List<ProcessId>, timeout: Duration) -> Referee {
 
 pub fn Referee.is_busy(self, client: Client) -> Bool { @calls.any(call => call.client == client) }
 pub fn Referee.has_open_requests(self) -> Bool { not @calls.is_empty() }
+pub fn Referee.is_racing(self) -> Bool { not @race.is_empty() }
 
 // Whether the model is up to date, so that another step can be sent.
 pub fn Referee.is_settled(self) -> Bool {
-  @calls.all(call => call.may_wait() and call.reply is none and call.free_since is none)
+  not @is_racing()
+    and @calls.all(call => call.may_wait() and call.reply is none and call.free_since is none)
 }
 
 // The position in the script of the client's open request.
@@ -111,21 +135,40 @@ pub fn Referee.should_skip(self, step: Step) -> Bool {
   step.request is :upgrade(range, _) and not @locks.held[step.client].shares_all_of(range)
 }
 
-// Call this just before sending the step, so that the helper's wait can't have begun before `now`.
-pub fn Referee.note_sent(edit self, position: Size, step: Step, now: MonotonicTime) {
-  proved require @is_settled() and not @is_busy(step.client)
-  proved require not @is_owed_by(step.client)
-  proved require not @upgrades_unshared_byte(step)
-  claim every client: Client {
-    @is_owed_by(client) == (client == step.client or (old self).is_owed_by(client))
+// Call this just before sending the steps, so that no helper's wait can have begun before `now`.
+pub fn Referee.note_sent(edit self, sent: [Sent], is_race: Bool, now: MonotonicTime) {
+  proved require @is_settled() and (is_race or sent.size <= 1)
+  proved require every later in 0..sent.size {
+    every earlier in 0..later { sent[earlier].step.client != sent[later].step.client }
   }
 
-  claim @is_asked(step.client, step.request) and @locks == old @locks
+  proved require every one in sent {
+    not @is_busy(one.step.client)
+      and not @is_owed_by(one.step.client)
+      and not @upgrades_unshared_byte(one.step)
+  }
+
+  claim every client: Client {
+    @is_owed_by(client)
+      == (sent.any(one => one.step.client == client) or (old self).is_owed_by(client))
+  }
+
+  claim every one in sent { @is_asked(one.step.client, one.step.request) }
+  claim @locks == old @locks
+
+  for one in sent { @open_call(one, now) }
+
+  // If each racing step has to wait, there's nothing to judge.
+  if is_race and not @is_settled() { @race = sent }
+}
+
+fn Referee.open_call(edit self, sent: Sent, now: MonotonicTime) {
+  proved require not @is_busy(sent.step.client)
 
   var call = Call {
-    step: position,
-    client: step.client,
-    request: step.request,
+    step: sent.position,
+    client: sent.step.client,
+    request: sent.step.request,
     sent_at: now,
     delivered_at: now,
     silent_at: now,
@@ -140,12 +183,12 @@ pub fn Referee.note_sent(edit self, position: Size, step: Step, now: MonotonicTi
   if call.was_blocked { @mark_deadlock(@calls.size - 1) }
 }
 
-// Call this once the step has gone out. The time for its reply runs from `now`.
-pub fn Referee.note_delivered(edit self, client: Client, now: MonotonicTime) {
+// Call this once the steps have gone out. The time for their replies runs from `now`.
+pub fn Referee.note_delivered(edit self, sent: [Sent], now: MonotonicTime) {
   claim @locks == old @locks
 
   for edit call in @calls {
-    if call.client == client { call.delivered_at = now }
+    if sent.any(one => one.position == call.step) { call.delivered_at = now }
   }
 }
 
@@ -159,7 +202,7 @@ fn Referee.mark_deadlock(edit self, newest: Size) {
 }
 
 fn Referee.waits_for(self, waiter: Call, other: Call) -> Bool {
-  @locks.is_blocker(other.client, waiter.client, waiter.wanted())
+  waiter.may_wait() and @locks.is_blocker(other.client, waiter.client, waiter.wanted())
 }
 
 // The positions of the calls that are one or more links away from the one at `start`.
@@ -213,7 +256,7 @@ pub fn Referee.note_silence(edit self, time: MonotonicTime) {
 }
 
 // If an `ok` from the client now would be a late grant, returns its step's position, and the
-// model just after it.
+// model just after it. In a race that isn't known yet, so it's the model from before.
 pub fn Referee.late_grant(self, client: Client, now: MonotonicTime) -> (Size, Locks)? {
   claim if result is not none { @is_owed_by(client) }
   claim every call in @calls {
@@ -228,7 +271,7 @@ pub fn Referee.late_grant(self, client: Client, now: MonotonicTime) -> (Size, Lo
 
   claim every call in @calls {
     if call.client == client and result is some((step, after)) {
-      step == call.step and follows(after, @locks, client, call.request, :ok)
+      step == call.step and (@is_racing() or follows(after, @locks, client, call.request, :ok))
     }
   }
 
@@ -237,7 +280,7 @@ pub fn Referee.late_grant(self, client: Client, now: MonotonicTime) -> (Size, Lo
   if not (call.may_be_granted_late() and call.is_running_out(now) and was_silent) { return none }
 
   var after = copy @locks
-  if not after.try_lock(client, call.wanted()) { panic("its lock is free") }
+  if not @is_racing() and not after.try_lock(client, call.wanted()) { panic("its lock is free") }
   (call.step, after)
 }
 
@@ -252,9 +295,12 @@ pub fn Referee.note_reply(edit self, client: Client, reply: Reply?, now: Monoton
   // A line that wasn't asked for, or couldn't be read, is never accepted.
   claim if succeeds { (old self).is_owed_by(client) and reply is not none }
 
-  // If its request doesn't wait, the client is blamed exactly when the model disagrees with it.
+  // If its request neither waits nor races, the client is blamed exactly when the model disagrees.
   claim every request: Request {
-    if (old self).is_asked(client, request) and request.wait() is none and reply is some(said) {
+    if (old self).is_asked(client, request)
+        and not (old self).is_racing()
+        and request.wait() is none
+        and reply is some(said) {
       (fails Violation(violation) and violation.client == client)
         == not (old self).agrees(client, request, said)
     }
@@ -264,6 +310,7 @@ pub fn Referee.note_reply(edit self, client: Client, reply: Reply?, now: Monoton
   // by just this request.
   claim every request: Request {
     if (old self).is_asked(client, request)
+        and not (old self).is_racing()
         and request.wait() is none
         and reply is some(said)
         and (old @calls).all(call => call.reply is none)
@@ -301,8 +348,10 @@ pub fn Referee.note_reply(edit self, client: Client, reply: Reply?, now: Monoton
     }
   }
 
-  // A reply is only kept for later while another is owed that may come at once.
-  claim if succeeds { @calls.all(call => call.reply is none) or @expects_reply() }
+  // Outside a race, a reply is only kept for later while another is owed that may come at once.
+  claim if succeeds and not @is_racing() {
+    @calls.all(call => call.reply is none) or @expects_reply()
+  }
 
   // A byte only changes hands if its client asked for that, and has said `ok`.
   claim every owner in 0..@ids.size {
@@ -327,12 +376,51 @@ pub fn Referee.note_reply(edit self, client: Client, reply: Reply?, now: Monoton
   if call.may_wait() {
     if fault_in_ending(call, said, now) is some(fault) { fail call.violation(fault) }
     @calls[at].reply = said
+  } else if @is_racing() {
+    if not orders.is_answer(call.request, said) { fail call.violation(:bad_reply) }
+    @calls[at].reply = said
   } else {
     if @judge_at_once(call, said) is some(fault) { fail call.violation(fault) }
     @calls.remove(at)
   }
 
-  if @calls.all(open => open.may_wait()) { @judge_waiters(now) }
+  if @is_racing() { @judge_race(now) }
+  if not @is_racing() and @calls.all(open => open.may_wait()) { @judge_waiters(now) }
+}
+
+// Ends the race if every request that's still open is blocked. None of those can have its lock
+// already, since the first of them to get it would have found it as the replies say it's left.
+fn Referee.judge_race(edit self, now: MonotonicTime) {
+  proved require @is_racing()
+
+  moves = @calls.filter_map(call => call.move())
+  held = orders.holdings_after(@locks, moves)
+  for edit call in @calls {
+    if call.may_wait() { call.note_lock(is_blocked_in(held, call), now) }
+  }
+
+  if @calls.any(
+    call => call.reply is none and (not call.may_wait() or call.free_since is not none)
+  ) {
+    return
+  }
+
+  first = @race[0]
+  @locks = orders.model_after(@locks, @ids, moves)
+    else fail Violation { fault: :no_order, client: first.step.client, step: first.position }
+  @waits.granted += @calls.count(call => call.was_blocked and call.reply == :ok)
+  @calls.retain(call => call.move() is none)
+  @race.clear()
+}
+
+fn is_blocked_in(held: [Holdings], call: Call) -> Bool {
+  for client, holdings in held {
+    if client != call.client and holdings.locks.any(lock => lock.conflicts_with(call.wanted())) {
+      return true
+    }
+  }
+
+  false
 }
 
 fn Referee.judge_at_once(edit self, call: Call, reply: Reply) -> Fault? {
@@ -415,8 +503,7 @@ fn Referee.judge_waiters(edit self, now: MonotonicTime) {
 
   @apply_grants()
   for edit call in @calls {
-    is_blocked = @locks.is_blocked(call.client, call.wanted())
-    call.free_since = if is_blocked { none } else { call.free_since else now }
+    call.note_lock(@locks.is_blocked(call.client, call.wanted()), now)
   }
 
   // A waiter that's free may have its lock already, and that could explain the others' replies.

@@ -2,11 +2,18 @@ import random
 
 // Plays a conversation among four clients, whose ids are 100 to 103, and returns what the referee
 // finds wrong with it. "0: unlock 0 1" sends a step, "0> ok" is a reply, and "+5" lets 5 ms pass.
+// Steps that race are on one line, with " & " between them.
 fn verdict(conversation: [Str]) -> Fault? {
   var referee = Referee.new([100, 101, 102, 103], 1s), now = Clock.monotonic()
   for position, line in conversation {
-    if steps.parse_step(line) is some(step) {
-      referee.note_sent(position, step, now)
+    if line.has(':') {
+      sent = line.split('&').map(written => Sent {
+        position,
+        step: steps.parse_step(written.trim()) else panic("the test has a mistake"),
+      })
+
+      expect referee.is_settled()
+      referee.note_sent(sent, is_race: sent.size > 1, now)
     } else if line.cut('>') is (client, some(said)) {
       referee.note_reply(Size(number(client)), replies.parse_reply(said), now) catch e {
         return e.fault
@@ -213,4 +220,70 @@ test "a deadlock is accepted exactly from a client that waits for itself, throug
     expect verdict(lines.map(line => line[..]))
       == if reached.has(victim) { none } else { :false_deadlock }
   }
+}
+
+test "either racer may win, whichever replies first, but not both" {
+  race = "0: lock exclusive 0 1 & 1: lock exclusive 0 2"
+  (first, second) = each(("0", "1"), ("1", "0"))
+  expect verdict([
+    race,
+    "{first}> ok",
+    "{second}> busy",
+    "2: query shared 0 1",
+    "2> held 10{first}",
+  ]) is none
+  expect verdict([
+    race,
+    "{first}> busy",
+    "{second}> ok",
+    "2: query shared 0 1",
+    "2> held 10{first}",
+  ]) == :wrong_blocker
+  expect verdict([race, "{first}> ok", "{second}> ok"]) == :no_order
+  expect verdict([race, "{first}> busy", "{second}> busy"]) == :no_order
+}
+
+test "a racing step's reply has to fit its request, and come once" {
+  race = "0: unlock 0 1 & 1: query shared 0 1 & 2: lock shared 0 1 & 3: lock shared 0 1 wait 9"
+  expect verdict([race, each("0> busy", "1> ok", "2> timeout", "2> free", "3> busy", "3> eh?")])
+    == :bad_reply
+  expect verdict([race, "0> ok", "0> ok"]) == :unasked_reply
+}
+
+test "a race isn't judged while a waiter's grant could still explain it" {
+  race = "0: unlock 0 4 & 3: query exclusive 0 1"
+  expect with_waiters("shared", [race, "3> held 102", "0> ok", "1> ok", "2> ok"]) is none
+  expect with_waiters("exclusive", [race, "3> held 102", "0> ok", "1> ok"]) == :no_order
+}
+
+test "a waiter may lose its lock to a racing step, but they can't both have it" {
+  race = "0: unlock 0 4 & 3: lock exclusive 3 1"
+  expect with_waiters("shared", [race, "0> ok", "3> ok", "+100", "1> timeout", "2> timeout"])
+    is none
+  expect with_waiters("shared", [race, "0> ok", "+100", "1> timeout", "2> timeout", "3> ok"])
+    is none
+  expect with_waiters("shared", [race, "1> ok", "0> ok", "3> ok"]) == :no_order
+  expect with_waiters("shared", [race, "0> ok", "3> ok", "1> ok"]) == :conflicting_grant
+}
+
+test "a racing waiter stays open after its race, if it's blocked" {
+  race = "0: lock exclusive 0 1 wait 100 & 1: lock exclusive 0 1 wait 100"
+  expect verdict([race, "1> ok", "1: unlock 0 1", "1> ok", "0> ok"]) is none
+  expect verdict(["2: lock shared 0 1", "2> ok", race, "2: unlock 0 1", "2> ok", "0> ok", "1> ok"])
+    == :conflicting_grant
+}
+
+test "a racing waiter's lock is free from when that's heard, even if another reply is slow" {
+  race = "2: unlock 4 2 & 3: lock shared 4 1 wait 100 & 0: query shared 9 1"
+  expect after_setup([race, "+50", "2> ok", "+50", "3> timeout", "0> free"]) == :missed_wakeup
+  expect after_setup([race, "+51", "2> ok", "+49", "3> timeout", "0> free"]) is none
+  expect after_setup([race, "+98", "3> timeout"]) == :early_timeout
+}
+
+test "racing waiters are in a cycle from the start, but not with a step that doesn't wait" {
+  (waiter, victim) = ("0: upgrade 2 2 wait 9", each(0, 1))
+  (told, other) = ("{victim}> deadlock", "{1 - victim}> timeout")
+  expect after_setup(["{waiter} & 1: upgrade 2 2 wait 9", told, "+9", other]) is none
+  expect after_setup([each("{waiter} & 1: upgrade 2 2", "1: unlock 2 2 & {waiter}"), "0> deadlock"])
+    == :false_deadlock
 }

@@ -3,7 +3,7 @@ pub module
 
 import ../model/locks { Client, Locks }
 import ../script/steps { Script, Step }
-import ./referee { Referee, Waits }
+import ./referee { Referee, Sent, Waits }
 import ./replies { ProcessId }
 import ./violations { Violation }
 
@@ -155,8 +155,8 @@ fn Game.play(edit self, step: Step) {
 
   // The referee is told of each step that's sent, and it takes none for a client that's busy.
   claim before Clients.send(client, line) {
-    last Referee.note_sent(_, _, noted, _) returned _
-      and noted == step
+    last Referee.note_sent(_, noted, _, _) returned _
+      and noted.map(one => one.step) == [step]
       and client == step.client
       and line == step.request.line()
   }
@@ -176,9 +176,10 @@ fn Game.play(edit self, step: Step) {
   if @referee.should_skip(step) { return Trace.skipped(position, step) }
 
   Trace.sent(position, step)
-  @referee.note_sent(position, step, Clock.monotonic())
+  sent = [Sent { position, step }]
+  @referee.note_sent(sent, is_race: false, Clock.monotonic())
   :done = Clients.send(step.client, step.request.line()) else fail NoVerdict.interrupted
-  @referee.note_delivered(step.client, Clock.monotonic())
+  @referee.note_delivered(sent, Clock.monotonic())
   @evidence.swap_remove(step.client)
   @steps_sent += 1
   @settle(Clock.monotonic())

@@ -12,11 +12,13 @@ pub table Fault     | description: Str {
   missed_wakeup     | "the request timed out, though its lock had been free for half of its wait"
   late_grant        | "the lock was only granted as its wait ran out, though it had been free for half of its wait"
   false_deadlock    | "a deadlock was reported, but the request wasn't in a cycle of waiters"
+  no_order          | "no order of the racing steps explains their replies"
   no_reply          | "no reply came in time"
   bad_reply         | "the reply doesn't answer the request"
   unasked_reply     | "the helper replied when no request was open"
   helper_died       | "the helper ended before its input did, or didn't end cleanly"
 }
 
-// `step` is the position in the script of the client's open request, if it had one.
+// `step` is the position in the script of the client's open request, if it had one. A race with no
+// order is put down to its first step.
 pub data Violation { fault: Fault, client: Client, step: Size? }
