@@ -8,7 +8,7 @@ import streams { LineReader }
 import tasks
 import ./model/locks { Client }
 import ./runner/runner { Clients, Event, NoVerdict, Play }
-import ./script/steps { Millis, Script }
+import ./script/steps { Millis, Script, Step }
 
 // No reply is nearly this long. A helper that never ends its line mustn't fill the memory.
 const max_line_bytes = 4096
@@ -85,9 +85,9 @@ fn Helpers.start(edit self, client: Client, setup: Setup, file: Path) {
 }
 
 Helpers is Clients {
-  fn send(edit self, client: Client, line: Str) -> Clients.send {
+  fn send(edit self, steps: [Step]) -> Clients.send {
     // A helper that takes no input is reported when it ends, or when its reply is late.
-    _ = @processes.send(client, "{line}\n")
+    for step in steps { _ = @processes.send(step.client, "{step.request.line()}\n") }
     @exchange(0s)
     :done
   }

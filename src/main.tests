@@ -32,6 +32,12 @@ fn sleep_as_planned(request: Str) {
   _ = tasks.sleep(end - Clock.monotonic())
 }
 
+fn planned_reply(request: Str) -> Text {
+  io.read_text("/tmp/reply to {request}") catch io.Error { reason: :missing, .. } {
+    if request.starts_with("query") { "busy" } else { "ok" }
+  }
+}
+
 // A helper's name says how it behaves. Any that isn't listed is a good one.
 fn helper_main(name: Str) -> u8 {
   process = fake_library.Process { file: "{Env.args()[0]}", id: unix.Process.pid() }
@@ -49,7 +55,7 @@ fn helper_main(name: Str) -> u8 {
     }
     "sleeps" => {
       sleep_as_planned(line.utf8_lossy())
-      print(if line.starts_with("query") { "busy\n" } else { "ok\n" })
+      print("{planned_reply(line.utf8_lossy())}\n")
     }
     "fills-its-line" => print("{"ok".pad_end(4095)}\n")
     "overfills-its-line" => print("{"ok".pad_end(4096)}\n")
@@ -263,6 +269,199 @@ test "a script fails exactly when one step's grant is late in three plays runnin
     } else {
       expect result.exit_code == 0
     }
+  })
+}
+
+// The helper "sleeps" gives each of these replies that many milliseconds after its request.
+fn replay_race(script: Str, answers: [(Str, Int, Str)]) -> CommandResult {
+  for (request, delay, reply) in answers {
+    plan_delays(request, [delay])
+    write_file("/tmp/reply to {request}", reply)
+  }
+
+  write_file("script", script)
+  run_command("replay script --helper sleeps")
+}
+
+test "a race passes if some order explains it, and shows no model until then" with scenarios {
+  with_tool(() => {
+    script = """
+      clients 2
+      0: lock exclusive 0 1
+      & 1: lock exclusive 0 2
+      1: unlock 0 1
+      """
+    shown = """
+      step 1, 0: lock exclusive 0 1
+      step 2, & 1: lock exclusive 0 2
+        1 says ok
+        0 says busy
+        model: 1 holds exclusive 0 2
+      step 3, 1: unlock 0 1
+        1 says ok
+        model: 1 holds exclusive 1 1
+      passed
+
+      """
+    expect replay_race(script, [("lock exclusive 0 1", 500, "busy")])
+      == CommandResult { stdout: shown }
+  })
+}
+
+test "a race fails if both clients get the lock" with scenarios {
+  with_tool(() => {
+    script = """
+      clients 2
+      0: lock exclusive 0 1
+      & 1: lock exclusive 0 2
+      """
+    shown = """
+      step 1, 0: lock exclusive 0 1
+      step 2, & 1: lock exclusive 0 2
+        1 says ok
+        0 says ok
+      failed: no order of the racing steps explains their replies
+        at step 1, 0: lock exclusive 0 1
+        it said: ok
+        at step 2, & 1: lock exclusive 0 2
+        it said: ok
+        model: nothing is held
+
+      """
+    expect replay_race(script, [("lock exclusive 0 1", 500, "ok")])
+      == CommandResult { exit_code: 1, stdout: shown }
+  })
+}
+
+test "a race fails if it ends well, but no order could get there" with scenarios {
+  with_tool(() => {
+    script = """
+      clients 2
+      0: lock exclusive 0 1
+      1: lock exclusive 1 1
+      0: lock shared 0 2
+      & 1: lock shared 0 3
+      """
+    shown = """
+      step 1, 0: lock exclusive 0 1
+        0 says ok
+        model: 0 holds exclusive 0 1
+      step 2, 1: lock exclusive 1 1
+        1 says ok
+        model: 0 holds exclusive 0 1; 1 holds exclusive 1 1
+      step 3, 0: lock shared 0 2
+      step 4, & 1: lock shared 0 3
+        0 says ok
+        1 says ok
+      failed: no order of the racing steps explains their replies
+        at step 3, 0: lock shared 0 2
+        it said: ok
+        at step 4, & 1: lock shared 0 3
+        it said: ok
+        model: 0 holds exclusive 0 1; 1 holds exclusive 1 1
+
+      """
+    expect replay_race(script, [("lock shared 0 3", 500, "ok")])
+      == CommandResult { exit_code: 1, stdout: shown }
+  })
+}
+
+test "a waiter's grant can explain a racing step's reply" with scenarios {
+  with_tool(() => {
+    script = """
+      clients 3
+      0: lock exclusive 0 1
+      1: lock exclusive 0 2 wait 5000
+      2: lock exclusive 1 1
+      & 0: unlock 0 1
+      """
+    shown = """
+      step 1, 0: lock exclusive 0 1
+        0 says ok
+        model: 0 holds exclusive 0 1
+      step 2, 1: lock exclusive 0 2 wait 5000
+      step 3, 2: lock exclusive 1 1
+      step 4, & 0: unlock 0 1
+        2 says busy
+        0 says ok
+        1 says ok
+        model: 1 holds exclusive 0 2
+      passed
+
+      """
+    expect replay_race(script, [
+      ("lock exclusive 0 2 wait 5000", 1300, "ok"),
+      ("lock exclusive 1 1", 0, "busy"),
+      ("unlock 0 1", 500, "ok"),
+    ]) == CommandResult { stdout: shown }
+  })
+}
+
+test "a racing waiter mustn't sleep through the unlock that it raced with" with scenarios {
+  with_tool(() => {
+    script = """
+      clients 2
+      0: lock exclusive 0 1
+      1: lock exclusive 0 1 wait 1000
+      & 0: unlock 0 1
+      """
+    shown = """
+      step 1, 0: lock exclusive 0 1
+        0 says ok
+        model: 0 holds exclusive 0 1
+      step 2, 1: lock exclusive 0 1 wait 1000
+      step 3, & 0: unlock 0 1
+        0 says ok
+        1 says timeout
+      failed: the request timed out, though its lock had been free for half of its wait
+        at step 2, 1: lock exclusive 0 1 wait 1000
+        it said: timeout
+        model: nothing is held
+
+      """
+    expect replay_race(script, [("lock exclusive 0 1 wait 1000", 1000, "timeout")])
+      == CommandResult { exit_code: 1, stdout: shown }
+  })
+}
+
+test "a race is held back as a whole, and goes on without an upgrade that's skipped"
+    with scenarios {
+  with_tool(() => {
+    script = """
+      clients 3
+      0: lock exclusive 0 1
+      1: lock exclusive 0 1 wait 500
+      2: lock shared 4 1
+      & 1: lock shared 4 2
+      & 0: upgrade 4 1
+      """
+    shown = """
+      step 1, 0: lock exclusive 0 1
+        0 says ok
+        model: 0 holds exclusive 0 1
+      step 2, 1: lock exclusive 0 1 wait 500
+        1 says timeout
+      step 3, 2: lock shared 4 1
+      step 4, & 1: lock shared 4 2
+      step 5, & 0: upgrade 4 1 (skipped, as the client doesn't share that range)
+        2 says ok
+        1 says ok
+        model: 0 holds exclusive 0 1; 1 holds shared 4 2; 2 holds shared 4 1
+      passed
+
+      """
+    expect replay_race(script, [
+      ("lock exclusive 0 1 wait 500", 500, "timeout"),
+      ("lock shared 4 2", 500, "ok"),
+    ]) == CommandResult { stdout: shown }
+  })
+}
+
+test "a race that has a client twice is refused" with scenarios {
+  with_tool(() => {
+    result =
+      replay_race("clients 2\n0: lock shared 0 1\n& 1: lock shared 0 1\n& 0: unlock 0 1\n", [])
+    expect result.exit_code == 2 and result.stdout == "" and result.stderr.contains("line 4")
   })
 }
 

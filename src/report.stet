@@ -12,17 +12,30 @@ pub fn say(text: Str) {
 pub fn explain(failure: Failure, script: Script) -> Text {
   violation = failure.violation
   var lines: List<Text> = [violation.fault.description]
-  lines.push(
-    if violation.step is some(at) {
-      "at step {at + 1}, {script.steps[at].line()}"
+  if failure.racers.is_empty() {
+    place = if violation.step is some(at) {
+      describe_step(script, at)
     } else {
       "from client {violation.client}, after {failure.steps_used.with_noun("step", "steps")}"
     }
-  )
 
-  if failure.evidence is some(evidence) { lines.extend(evidence.lines().map(line => copy line)) }
+    lines.append(with_evidence(place, failure.evidence))
+  }
+
+  for racer in failure.racers {
+    lines.append(with_evidence(describe_step(script, racer.step), racer.evidence))
+  }
+
   lines.push("model: {describe_locks(failure.locks)}")
   lines.join("\n  ")
+}
+
+fn describe_step(script: Script, at: Size) -> Text { "at step {at + 1}, {script.steps[at].line()}" }
+
+fn with_evidence(place: Str, evidence: Text?) -> List<Text> {
+  var lines: List<Text> = [place]
+  if evidence is some(text) { lines.extend(text.lines().map(line => copy line)) }
+  lines
 }
 
 fn describe_locks(model: Locks) -> Text {

@@ -12,8 +12,9 @@ pub type Event = said(Client, Text) | ended(Client, is_clean: Bool, how: Text) |
 
 // One script's clients, which have just been started.
 pub port Clients {
-  // The client's time to answer starts as this returns, so the line mustn't be left in a buffer.
-  send(client: Client, line: Str) within forever -> done
+  // Writes each step's request to its client, as close in time as can be. Their time to answer
+  // starts as this returns, so no line may be left in a buffer.
+  send(steps: [Step]) within forever -> done
 
   // On a last chance, a client is blamed if there's no event. So one that has already happened has
   // to be returned, however long ago the deadline passed. Any other `quiet` can make a grant late,
@@ -44,8 +45,16 @@ pub NoTrace is Trace {
 }
 
 // `evidence` is what the client said, or how it ended. The script's first `steps_used` steps led
-// here.
-pub data Failure { violation: Violation, evidence: Text?, locks: Locks, steps_used: Size }
+// here. If no order explains a race, `racers` has each of its steps that was sent.
+pub data Failure {
+  violation: Violation,
+  evidence: Text?,
+  locks: Locks,
+  steps_used: Size,
+  racers: List<Racer> = [],
+}
+
+pub data Racer { step: Size, evidence: Text? }
 pub type Outcome = passed(steps_sent: Size, Waits) | failed(Failure)
 
 // A late grant doesn't fail a play. Each is listed by its step's position, as the failure that it
@@ -83,17 +92,17 @@ pub fn run(script: Script, timeout: Duration) -> Play {
 
   // A script only passes once each of its steps has been played, in order, and its helpers have
   // ended.
-  claim before Game.play(_, step) {
-    Game.play.calls.size < script.steps.size and step == script.steps[Game.play.calls.size]
+  claim before Game.play(player, turn) {
+    turn == script.turn_at(player.steps_used) and has_played(player.steps_used)
   }
 
   claim if succeeds and result.outcome is :passed(_, _) {
-    Game.play.calls.size == script.steps.size and Game.await_exits returned _
+    has_played(script.steps.size) and Game.await_exits returned _
   }
 
   var game = Game { referee: Referee.new(await_greetings(script.clients, timeout), timeout) }
   {
-    for step in script.steps { game.play(step) }
+    while game.steps_used < script.steps.size { game.play(script.turn_at(game.steps_used)) }
     game.await_all_replies()
     game.await_exits(script.clients, timeout)
   } catch Violation(violation) {
@@ -102,6 +111,12 @@ pub fn run(script: Script, timeout: Duration) -> Play {
   }
 
   Play { outcome: :passed(game.steps_sent, game.referee.waits), late_grants: game.late_grants }
+}
+
+// Whether the latest turn ended after that many of the script's steps.
+spec fn has_played(count: Int) -> Bool {
+  (Game.play never called and count == 0)
+    or (last Game.play(player, turn) returned _ and count == player.steps_used + turn.size)
 }
 
 fn next_event(deadline: MonotonicTime, is_last_chance: Bool) -> Event {
@@ -146,47 +161,66 @@ type Game {
 
 fn Game.failure(self, violation: Violation, locks: Locks) -> Failure {
   evidence = copy @evidence.get(violation.client)
-  Failure { violation, evidence, locks, steps_used: @steps_used }
+  racers = if violation.fault is :no_order {
+    @referee.race.map(sent => Racer {
+      step: sent.position,
+      evidence: copy @evidence.get(sent.step.client),
+    })
+  } else {
+    []
+  }
+
+  Failure { violation, evidence, locks, steps_used: @steps_used, racers }
 }
 
-fn Game.play(edit self, step: Step) {
+fn Game.play(edit self, turn: [Step]) {
   proved require @referee.is_settled()
   claim if succeeds { @referee.is_settled() }
 
   // The referee is told of each step that's sent, and it takes none for a client that's busy.
-  claim before Clients.send(client, line) {
-    last Referee.note_sent(_, noted, _, _) returned _
-      and noted.map(one => one.step) == [step]
-      and client == step.client
-      and line == step.request.line()
+  claim before Clients.send(steps) {
+    last Referee.note_sent(_, noted, _, _) returned _ and steps == noted.map(one => one.step)
   }
 
-  // The step is sent once, unless it's one to skip, and the referee takes none of those.
+  // The steps are sent once, and together, apart from those to skip. The referee takes none of
+  // those.
   claim Clients.send.calls.size <= 1
-  claim if succeeds { Clients.send called or @referee.upgrades_unshared_byte(step) }
+  claim if succeeds {
+    Clients.send called or turn.all(step => @referee.upgrades_unshared_byte(step))
+  }
+
   claim every Referee.note_reply failed rejection { fails Violation(why) and why == rejection }
   claim if succeeds { Game.listen never failed }
 
   // Waiting for this client alone would leave the other waits about to run out, and the next few
   // steps would race with them. That would make replays differ.
-  if @referee.is_busy(step.client) { @await_all_replies() }
+  if turn.any(step => @referee.is_busy(step.client)) { @await_all_replies() }
 
-  position = @steps_used
-  @steps_used += 1
-  if @referee.should_skip(step) { return Trace.skipped(position, step) }
+  var sent = List<Sent>()
+  for at, step in turn {
+    position = @steps_used + at
+    if @referee.should_skip(step) {
+      Trace.skipped(position, step)
+    } else {
+      Trace.sent(position, step)
+      sent.push(Sent { position, step })
+    }
+  }
 
-  Trace.sent(position, step)
-  sent = [Sent { position, step }]
-  @referee.note_sent(sent, is_race: false, Clock.monotonic())
-  :done = Clients.send(step.client, step.request.line()) else fail NoVerdict.interrupted
+  @steps_used += turn.size
+  if sent.is_empty() { return }
+
+  @referee.note_sent(sent, is_race: turn.size > 1, Clock.monotonic())
+  :done = Clients.send(sent.map(one => one.step)) else fail NoVerdict.interrupted
   @referee.note_delivered(sent, Clock.monotonic())
-  @evidence.swap_remove(step.client)
-  @steps_sent += 1
+  for one in sent { @evidence.swap_remove(one.step.client) }
+  @steps_sent += sent.size
   @settle(Clock.monotonic())
 
   // No helper can say when it has gone to sleep in the library. Without a pause, the next step
   // could free the lock first, and then nothing would have tested the wait.
-  if @referee.is_busy(step.client) and step.request.wait() is some(millis) {
+  blocked = turn.filter(step => @referee.is_busy(step.client))
+  if blocked.filter_map(step => step.request.wait()).max() is some(millis) {
     @settle(Clock.monotonic() + Duration.from_ms(millis) / 50)
   }
 }
@@ -257,7 +291,16 @@ fn Game.hear(edit self, client: Client, line: Str) {
     @late_grants[step] = @failure(Violation { fault: :late_grant, client, step }, locks)
   }
 
+  was_racing = @referee.is_racing()
   @referee.note_reply(client, reply, now)
+
+  // A race has no model until it's judged, so its late grants get the one from after it.
+  if was_racing and not @referee.is_racing() {
+    for _, edit late in @late_grants {
+      if late.steps_used == @steps_used { late.locks = @referee.locks }
+    }
+  }
+
   Trace.model_is(@referee.locks)
 }
 

@@ -7,8 +7,8 @@ import ./violations { Fault }
 type Canned { start: MonotonicTime, events: List<(Int, Event)>, sent: List<Text> = [] }
 
 Canned is Clients {
-  fn send(edit self, client: Client, line: Str) -> Clients.send {
-    @sent.push("{client}: {line} at {(Clock.monotonic() - @start).ms()}")
+  fn send(edit self, steps: [Step]) -> Clients.send {
+    @sent.push("{steps.map(step => step.line()).join(" ")} at {(Clock.monotonic() - @start).ms()}")
     :done
   }
 
@@ -196,6 +196,78 @@ test "a late grant has the model just after it, and the steps that had been used
     and late.violation.step == 2
     and late.steps_used == 5
     and late.locks.held.map(holdings => holdings.locks.size) == [0, 1, 0]
+}
+
+test "a race is sent at once, after every wait if one of its clients is waiting" {
+  (_, clients) = with_two_waiters(
+    [(205, :said(2, "timeout")), (5005, :said(1, "timeout"))],
+    "0: unlock 0 1\n& 1: upgrade 0 1\n& 2: query shared 0 1",
+  )
+  expect clients.sent.last() == "0: unlock 0 1 & 2: query shared 0 1 at 5005"
+}
+
+test "a race is followed by a pause for the longest of its waits that's still open" {
+  var clients = greeted([(0, :said(2, "ready 12")), (1, :said(0, "ok"))])
+  lines = """
+    0: lock exclusive 0 1 wait 5000
+    & 1: lock exclusive 0 1 wait 100
+    & 2: lock exclusive 0 1 wait 500
+    0: unlock 0 1
+    """
+  _ = play(edit clients, lines, 3)
+  expect clients.sent.last() == "0: unlock 0 1 at 11"
+}
+
+test "a race with no order has each step that was sent, and only what was said in it" {
+  var clients = greeted([
+    (0, :said(2, "ready 12")),
+    (0, :said(3, "ready 13")),
+    (1, :said(0, "ok")),
+    (2, :said(3, "ok")),
+    (3, :said(1, "ok")),
+  ])
+  lines = """
+    0: unlock 0 1
+    2: upgrade 0 1
+    & 1: lock exclusive 0 1
+    & 0: lock shared 0 1 wait 100
+    & 3: lock exclusive 0 1
+    """
+  expect play(edit clients, lines, 4) is :failed(failure)
+    and failure.violation.fault == :no_order
+    and failure.racers.map(racer => "{racer.step} {racer.evidence else "nothing"}")
+      == ["2 it said: ok", "3 nothing", "4 it said: ok"]
+    and failure.locks == Locks.new(4)
+    and failure.steps_used == 5
+}
+
+test "silence, a bad reply and a death are reported in a race as they are outside one" {
+  (event, fault) = each(
+    (Event.quiet, Fault.no_reply),
+    (:said(1, "free"), :bad_reply),
+    (:ended(1, false, ""), :helper_died),
+  )
+  var clients = greeted([(1, :said(0, "ok")), (if event is :quiet { 9000 } else { 2 }, event)])
+  expect play(edit clients, "0: lock shared 0 1\n& 1: lock shared 0 1") is :failed(failure)
+    and failure.violation == Violation { fault, client: 1, step: 1 }
+    and failure.racers.is_empty()
+    and failure.locks == Locks.new(2)
+}
+
+test "a racing step's grant can be late, and then has the model from after the race" {
+  lines =
+    "0: lock exclusive 0 1\n1: lock exclusive 0 1 wait 100\n& 0: unlock 0 1\n& 2: lock shared 1 1"
+  (freed, last) = (each(50, 51), each(60, 200))
+  var said: List<(Int, Client, Str)> = [
+    (0, 0, "ok"),
+    (freed, 0, "ok"),
+    (100, 1, "ok"),
+    (last, 2, "ok"),
+  ]
+  said.sort_by(reply => reply.0)
+  found = late_grants(lines, said)
+  expect found.map(late => late.locks.held.map(holdings => holdings.locks.size))
+    == if freed == 50 { [[0, 1, 1]] } else { [] }
 }
 
 test "a helper has to last until its input ends, and then end cleanly" {

@@ -55,9 +55,12 @@ fn FakeClients.maybe_stall(self) {
 }
 
 FakeClients is Clients {
-  fn send(self, client: Client, line: Str) -> Clients.send {
-    @maybe_stall()
-    Wires.put_step(client, line)
+  fn send(self, steps: [Step]) -> Clients.send {
+    for step in steps {
+      @maybe_stall()
+      Wires.put_step(step.client, step.request.line())
+    }
+
     :done
   }
 

@@ -17,6 +17,7 @@ pub table Problem | message: LogLine {
   bad_number      | "that isn't a number in range"
   repeated        | "that was already set"
   unknown_client  | "no `clients` line above covers that client (they're numbered from 0)"
+  bad_race        | "`&` joins a step to the one before it, and a race has two to four steps, for different clients"
   no_steps        | "the file ends without a step"
 }
 
@@ -69,6 +70,7 @@ fn Draft.add(edit self, line: Str) {
     else => {
       step = steps.parse_step(line) else fail Problem.unreadable
       if not (@clients is some(count) and step.client < count) { fail Problem.unknown_client }
+      if step.races and not steps.can_join(@steps, step.client) { fail Problem.bad_race }
       @steps.push(step)
     }
   }

@@ -3,11 +3,14 @@ test "a saved script reads back exactly" (
   timeout: Millis,
   attempts: Count,
   first: steps.Request,
-  rest: List<(u8, steps.Request)>,
+  rest: List<(u8, steps.Request, Bool)>,
   comment: Text,
 ) {
-  var all = rest.map(((client, request)) => Step { client, request })
-  all.insert(0, Step { client: 0, request: first })
+  var all: List<Step> = [Step { client: 0, request: first }]
+  for (client, request, races) in rest {
+    all.push(Step { client, request, races: races and steps.can_join(all, client) })
+  }
+
   saved = Reproducer { seed, timeout, attempts, script: Script { clients: 256, steps: all } }
   expect parse(saved.text(comment)) == saved
 }
@@ -30,4 +33,23 @@ test "a mistake is reported with its line" {
   expect parse("clients 1\n1: unlock 0 1") fails BadLine { number: 2, problem: :unknown_client }
   expect parse("0: unlock 0 1") fails BadLine { number: 1, problem: :unknown_client }
   expect parse("seed 1\nclients 1\n") fails BadLine { number: 3, problem: :no_steps }
+}
+
+// Makes a file with a step for each word, where "2" is client 2's, and "&2" is one that races.
+fn file_of(words: Str) -> Text {
+  lines = words.words().map(word => "{word.replace("&", "& ")}: unlock 0 1\n")
+  "clients 5\n{lines.join("")}"
+}
+
+test "a race has two to four steps, for different clients" {
+  script = parse(file_of("0 &1 &2 &3 0 1 &0 4 &0 &1")).script
+  expect [0, 4, 5, 7].map(start => script.turn_at(start).size) == [4, 1, 2, 3]
+
+  words = each("&0", "0 &0", "0 &1 &0", "4 0 &1 &2 &0", "0 &1 &2 &1", "0 &1 &2 &3 &4")
+  found = parse(file_of(words) + "0: unlock 0 1") catch bad {
+    expect bad == BadLine { number: words.words().count() + 1, problem: :bad_race }
+    return
+  }
+
+  panic("it was read as {found}")
 }

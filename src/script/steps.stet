@@ -16,10 +16,32 @@ pub type Request =
   | unlock(Range)
   | query(Lock)
 
-pub data Step { client: Client, request: Request }
+// A step that `races` is sent together with the one before it.
+pub data Step { client: Client, request: Request, races: Bool = false }
+
+pub const most_racers = 4
 
 pub data Script { clients: ClientCount, steps: List<Step> }
-  where steps.all(step => step.client < clients)
+  where steps.all(step => step.client < clients),
+    every at in 0..steps.size {
+      not steps[at].races or can_join(steps[..at], steps[at].client)
+    }
+
+// Whether the client's step can race with the last of these.
+pub fn can_join(earlier: [Step], client: Client) -> Bool {
+  recent = earlier.last_items(most_racers - 1)
+  first = recent.find_last_where(step => not step.races) else return false
+  recent[first..].all(step => step.client != client)
+}
+
+// The steps that are sent together from `start` on. That's a *turn*: a race, or one step alone.
+pub fn Script.turn_at(self, start: Size) -> [Step] {
+  require start < @steps.size
+
+  var end = start + 1
+  while end < @steps.size and @steps[end].races { end += 1 }
+  @steps[start..end]
+}
 
 pub fn Request.range(self) -> Range {
   match self {
@@ -61,7 +83,9 @@ pub fn Request.line(self) -> Text {
   "{action} {@range().start} {@range().size()}{wait}"
 }
 
-pub fn Step.line(self) -> Text { "{@client}: {@request.line()}" }
+pub fn Step.line(self) -> Text {
+  "{if @races { "& " } else { "" }}{@client}: {@request.line()}"
+}
 
 pub fn parse_request(line: Str) -> Request? {
   words = line.words().list()
@@ -78,8 +102,10 @@ pub fn parse_request(line: Str) -> Request? {
 }
 
 pub fn parse_step(line: Str) -> Step? {
-  (number, request) = line.cut(':')
-  Step { client: try Size.of(try number.parse_digits(10)), request: try parse_request(try request) }
+  races = line.starts_with("& ")
+  (number, request) = (if races { line[2..].trim_start() } else { line }).cut(':')
+  client = try Size.of(try number.parse_digits(10))
+  Step { client, request: try parse_request(try request), races }
 }
 
 fn parse_without_wait(words: [Str]) -> Request? {

@@ -16,6 +16,9 @@ test "a step that makes no sense is refused" {
     "",
     "unlock 0 1",
     "-1: unlock 0 1",
+    "&0: unlock 0 1",
+    "& & 0: unlock 0 1",
+    "& ",
     "0: unlock 0 0",
     "0: unlock -1 2",
     "0: unlock 9223372036854775807 1",
