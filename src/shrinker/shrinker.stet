@@ -3,7 +3,7 @@ pub module
 
 import ../runner/runner { Failure, Outcome }
 import ../runner/violations { Fault }
-import ../script/steps { Script }
+import ../script/steps { Script, Step }
 import ./simpler
 
 // A library may fail by chance, so a simpler script has to fail this often to be kept.
@@ -97,7 +97,7 @@ fn ways_to_play(script: Script, fault: Fault) -> List<Script> {
       and last.request is :query(_) {
     query_counts.map(count => Script {
       ..script,
-      steps: script.steps + List.filled(count - 1, last),
+      steps: script.steps + List.filled(count - 1, Step { ..last, races: false }),
     })
   } else {
     [script]

@@ -232,3 +232,27 @@ test "one fault isn't traded for another" { expect shrunk(1, :different_below(7)
 test "a replay with no verdict stops the shrinking" {
   expect shrunk(1, :cannot_start) fails Stopped { why: "no helper" }
 }
+
+fn script_of(lines: Str) -> Script { reproducer.parse("clients 5\n{lines}").script }
+
+test "leaving steps out never makes two steps race that didn't" {
+  script = script_of("""
+    0: unlock 0 1
+    & 1: unlock 0 1
+    2: unlock 1 1
+    & 3: unlock 1 1
+    & 0: unlock 1 1
+    4: unlock 2 1
+    """)
+  start = each(0..=6)
+  left = simpler.without_steps(script, start, each(start..=6)).steps
+  for at, step in left {
+    expect step.races == (at > 0 and left[at - 1].request == step.request)
+  }
+}
+
+test "a racing query is asked again alone" {
+  script = script_of("0: unlock 0 1\n& 1: query shared 0 1")
+  expect ways_to_play(script, :wrong_blocker)[1]
+    == script_of("0: unlock 0 1\n& 1: query shared 0 1\n1: query shared 0 1")
+}

@@ -3,8 +3,14 @@ import ../model/holdings { Lock, Range }
 import ../model/locks { Client }
 import ../script/steps { Request, Script, Step }
 
+// If a race loses its first step, the rest of it doesn't join the turn before.
 pub fn without_steps(script: Script, start: Size, end: Size) -> Script {
-  Script { ..script, steps: script.steps[..start] + script.steps[end..] }
+  var left = script.steps[..start] + script.steps[end..]
+  if start < left.size and script.steps[start..end].any(step => not step.races) {
+    left[start].races = false
+  }
+
+  Script { ..script, steps: left }
 }
 
 pub fn with_request(script: Script, position: Size, request: Request) -> Script {
