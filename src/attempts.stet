@@ -26,9 +26,9 @@ pub fn finish(first: Play, setup: Setup, script: Script, timeout: Millis) -> Out
   claim helpers.play.calls.size <= 2
 
   // It only passes if every play did, and no step's grant was late in all of them.
-  claim if succeeds and result is :passed(_, _) {
-    first.outcome is :passed(_, _)
-      and (every helpers.play returned again { again.outcome is :passed(_, _) })
+  claim if succeeds and result is :passed(_, _, _) {
+    first.outcome is :passed(_, _, _)
+      and (every helpers.play returned again { again.outcome is :passed(_, _, _) })
       and every step: Size { not is_always_late(first, step) }
   }
 
@@ -43,7 +43,7 @@ pub fn finish(first: Play, setup: Setup, script: Script, timeout: Millis) -> Out
 
   var latest = first, plays = 1
   var always_late = copy latest.late_grants
-  while latest.outcome is :passed(_, _) and always_late.keys().min() is some(earliest) {
+  while latest.outcome is :passed(_, _, _) and always_late.keys().min() is some(earliest) {
     if plays == most_plays {
       return :failed(always_late.get(earliest) else panic("it's one of the keys"))
     }

@@ -10,7 +10,7 @@ import ./attempts
 import ./helpers { Setup }
 import ./report { Narrator, say }
 import ./runner/runner { Failure, NoVerdict, Trace }
-import ./script/generator { Count, Shape }
+import ./script/generator { Count, Percent, Shape }
 import ./script/reproducer { BadLine, Reproducer }
 import ./script/steps { ClientCount, Millis }
 import ./search { Search }
@@ -34,6 +34,7 @@ data RunOptions {
   steps: Count = 100,  // the steps in each script
   bytes: Count = 64,  // the size of the region that they lock
   wait: Millis = 100,  // how long a blocking request waits
+  races: Percent = 20,  // roughly what share of the steps are in races
   timeout: Millis = reproducer.default_timeout,  // how long a reply may take, on top of any wait
   jobs: Count = 4,  // how many scripts to run at once, each on its own file
   out: cli.File?,  // where to save a failure, if not in failures/
@@ -47,7 +48,7 @@ Options is cli.Cli {
 }
 
 RunOptions is cli.Cli {
-  wait as "--wait MS", timeout as "--timeout MS", out as "--out FOLDER"
+  wait as "--wait MS", races as "--races PERCENT", timeout as "--timeout MS", out as "--out FOLDER"
 }
 
 fn run(options: RunOptions, setup: Setup) -> u8 {
@@ -61,6 +62,7 @@ fn run(options: RunOptions, setup: Setup) -> u8 {
       steps: options.steps,
       bytes: options.bytes,
       wait: options.wait,
+      races: options.races,
     },
     timeout: options.timeout,
   }

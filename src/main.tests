@@ -567,14 +567,42 @@ fn saved_path(result: CommandResult) -> Text {
 
 test "a correct library passes, and the number of jobs changes nothing" with scenarios {
   with_tool(() => {
-    result = run_command("{small_run} --seed 1 --scripts 5 --jobs {each(1, 2, 9)}")
+    result = run_command("{small_run} --races 0 --seed 1 --scripts 5 --jobs {each(1, 2, 9)}")
     expected = """
       running 5 scripts from seed 1
-      passed: 150 steps; blocked requests: 11 granted, 2 timed out, 0 deadlocked
+      passed: 150 steps; blocked requests: 11 granted, 2 timed out, 0 deadlocked; races: 0
 
       """
     expect result == CommandResult { stdout: expected }
     expect read_file("failures/seed-1.txt") is none
+  })
+}
+
+test "a run counts its races, and has none with one client" with scenarios {
+  with_tool(() => {
+    expect run_command(
+      "run --helper good --seed 1 --scripts 2 --clients 1 --steps 10 --bytes 8 --races 100"
+    )
+      == CommandResult {
+        stdout: """
+          running 2 scripts from seed 1
+          passed: 20 steps; blocked requests: 0 granted, 0 timed out, 0 deadlocked; races: 0
+
+          """,
+      }
+
+    pairs = "--seed 1 --scripts 3 --clients 2 --steps 2 --bytes 8 --races 100"
+    expect run_command("run --helper good {pairs}").stdout.ends_with("; races: 3\n")
+  })
+}
+
+test "a fifth of the steps race, unless --races gives a share up to 100" with scenarios {
+  with_tool(() => {
+    saved = whole_failure("--seed 5 --scripts 1", "failures/seed-5.txt")
+    expect generating_options(saved).ends_with(" --races 20") and saved.contains("\n& ")
+
+    result = run_command("run --helper good --races {each("101", "-1", "some")}")
+    expect result.exit_code == 2 and result.stderr.contains("--races")
   })
 }
 
@@ -620,10 +648,12 @@ fn generating_options(saved: Str) -> Text {
 
 test "the options in a saved file give the whole script back" with scenarios {
   with_tool(() => {
-    saved =
-      whole_failure("--seed 5 --clients 2 --steps 20 --bytes 7 --wait 90", "failures/seed-5.txt")
+    saved = whole_failure(
+      "--seed 5 --clients 2 --steps 20 --bytes 7 --wait 90 --races 60",
+      "failures/seed-5.txt",
+    )
     expect reproducer.parse(saved).script
-      == generator.generate(5, Shape { clients: 2, steps: 20, bytes: 7, wait: 90 })
+      == generator.generate(5, Shape { clients: 2, steps: 20, bytes: 7, wait: 90, races: 60 })
     expect whole_failure(generating_options(saved), "failures/seed-5-2.txt") == saved
   })
 }
@@ -632,7 +662,7 @@ test "a later script's failure is saved under its own seed, and keeps it when it
     with Library = FakeLibrary { bug: :ignores_readers }, scenarios {
   run_as_written()
   with_tool(() => {
-    shape = "--clients 2 --steps 4 --bytes 7 --wait 90"
+    shape = "--clients 2 --steps 4 --bytes 7 --wait 90 --races 0"
     result = run_command("run --helper good {shape} --seed 1 --jobs {each(1, 3, 9)}")
     expect saved_path(result) == "failures/seed-3.txt"
     saved = saved_text(saved_path(result))
@@ -800,7 +830,9 @@ test "a script that was saved for a bug that shows by chance fails every replay"
     with Library = FakeLibrary { bug: :guesses_the_blocker }, scenarios {
   run_as_written()
   with_tool(() => {
-    result = run_command("run --helper good --clients 3 --steps 12 --bytes 4 --seed {each(1, 500)}")
+    result = run_command(
+      "run --helper good --clients 3 --steps 12 --bytes 4 --races 0 --seed {each(1, 500)}"
+    )
     expect result.exit_code == 1
     path = saved_path(result)
     for _ in 0..20 {
@@ -825,7 +857,7 @@ test "an unlock that's lost one time in ten shrinks to a few steps, which fail a
   run_as_written()
   set_time_limit(120s)
   with_tool(() => {
-    result = run_command("{small_run} --seed 1 --jobs 1")
+    result = run_command("{small_run} --races 0 --seed 1 --jobs 1")
     text = saved_text(saved_path(result))
     saved = reproducer.parse(text)
     expect saved.script.steps.size <= 10

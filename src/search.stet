@@ -46,7 +46,7 @@ pub fn Search.find_failure(self) -> Found? {
       // Any more plays are made one at a time. Other jobs can make a grant seem late, by starving
       // its helper, or by keeping this program so busy that a look at the pipes misses the reply.
       match @finish_attempt(first, scripts[at]) {
-        :ran(:passed(steps_sent, waits)) => totals.add(steps_sent, waits)
+        :ran(:passed(steps_sent, waits, races)) => totals.add(steps_sent, waits, races)
         :ran(:failed(failure)) => return Found {
           seed: seeds[at],
           failing: Failing { script: scripts[at], failure },
@@ -92,19 +92,20 @@ fn Search.catch_problems<T>(self, work: fn() -> T fails io.Error | NoVerdict) ->
   })
 }
 
-type Totals { scripts: Size = 0, steps: Size = 0, waits: Waits = Waits {} }
+type Totals { scripts: Size = 0, steps: Size = 0, waits: Waits = Waits {}, races: Size = 0 }
 
-fn Totals.add(edit self, steps_sent: Size, waits: Waits) {
+fn Totals.add(edit self, steps_sent: Size, waits: Waits, races: Size) {
   @scripts += 1
   @steps += steps_sent
   @waits.granted += waits.granted
   @waits.timed_out += waits.timed_out
   @waits.deadlocked += waits.deadlocked
+  @races += races
 }
 
 fn Totals.summary(self) -> Text {
   waits = "{@waits.granted} granted, {@waits.timed_out} timed out, {@waits.deadlocked} deadlocked"
-  "passed: {@steps.with_noun("step", "steps")}; blocked requests: {waits}"
+  "passed: {@steps.with_noun("step", "steps")}; blocked requests: {waits}; races: {@races}"
 }
 
 // The whole script is saved first, so that it isn't lost if shrinking is interrupted. A signal or a
@@ -159,8 +160,8 @@ Replayer is Replays {
 
 // `misses` is the shrinker's, or none for a script that has only been played once.
 fn Search.reproducer_text(self, seed: u64, failing: Failing, misses: Size?) -> Text {
-  Shape { clients, steps: step_count, bytes, wait } = @shape
-  options = "--clients {clients} --steps {step_count} --bytes {bytes} --wait {wait}"
+  Shape { clients, steps: step_count, bytes, wait, races } = @shape
+  options = "--clients {clients} --steps {step_count} --bytes {bytes} --wait {wait} --races {races}"
   var comment = "Failed: {report.explain(failing.failure, failing.script)}\n"
   if misses is some(count) {
     failures = shrinker.final_failures

@@ -55,7 +55,9 @@ pub data Failure {
 }
 
 pub data Racer { step: Size, evidence: Text? }
-pub type Outcome = passed(steps_sent: Size, Waits) | failed(Failure)
+
+// `races` counts those in which two or more steps were sent.
+pub type Outcome = passed(steps_sent: Size, Waits, races: Size) | failed(Failure)
 
 // A late grant doesn't fail a play. Each is listed by its step's position, as the failure that it
 // is if it keeps happening.
@@ -88,7 +90,7 @@ pub fn run(script: Script, timeout: Duration) -> Play {
   }
 
   // Nor does it pass if a reply was late, or a helper ended early.
-  claim if succeeds and result.outcome is :passed(_, _) { Game.listen never failed }
+  claim if succeeds and result.outcome is :passed(_, _, _) { Game.listen never failed }
 
   // A script only passes once each of its steps has been played, in order, and its helpers have
   // ended.
@@ -96,7 +98,7 @@ pub fn run(script: Script, timeout: Duration) -> Play {
     turn == script.turn_at(player.steps_used) and has_played(player.steps_used)
   }
 
-  claim if succeeds and result.outcome is :passed(_, _) {
+  claim if succeeds and result.outcome is :passed(_, _, _) {
     has_played(script.steps.size) and Game.await_exits returned _
   }
 
@@ -110,7 +112,10 @@ pub fn run(script: Script, timeout: Duration) -> Play {
     return Play { outcome: :failed(failure), late_grants: game.late_grants }
   }
 
-  Play { outcome: :passed(game.steps_sent, game.referee.waits), late_grants: game.late_grants }
+  Play {
+    outcome: :passed(game.steps_sent, game.referee.waits, game.races),
+    late_grants: game.late_grants,
+  }
 }
 
 // Whether the latest turn ended after that many of the script's steps.
@@ -156,6 +161,7 @@ type Game {
   evidence: Map<Client, Text> = Map(),
   steps_used: Size = 0,
   steps_sent: Size = 0,
+  races: Size = 0,
   late_grants: Map<Size, Failure> = Map(),
 }
 
@@ -215,6 +221,7 @@ fn Game.play(edit self, turn: [Step]) {
   @referee.note_delivered(sent, Clock.monotonic())
   for one in sent { @evidence.swap_remove(one.step.client) }
   @steps_sent += sent.size
+  if sent.size > 1 { @races += 1 }
   @settle(Clock.monotonic())
 
   // No helper can say when it has gone to sleep in the library. Without a pause, the next step

@@ -62,7 +62,7 @@ test "other clients go on while one waits, and its own next step is held back" {
     1: upgrade 0 4
     1: query shared 0 4
     """
-  expect play(edit clients, lines) == :passed(4, Waits { timed_out: 1 })
+  expect play(edit clients, lines) == :passed(4, Waits { timed_out: 1 }, 0)
   expect clients.sent == [
     "0: lock exclusive 0 4 at 0",
     "1: lock shared 0 4 wait 100 at 5",
@@ -82,7 +82,7 @@ test "a reply that's too late fails the script, and nothing more is sent" {
 test "a reply, and then an exit, may take all but the last moment of its time" {
   var clients =
     greeted([(1099, :said(0, "ok")), (2098, :ended(0, true, "")), (2098, :ended(1, true, ""))])
-  expect play(edit clients, "0: lock shared 0 1 wait 100") == :passed(1, Waits {})
+  expect play(edit clients, "0: lock shared 0 1 wait 100") == :passed(1, Waits {}, 0)
 }
 
 // Client 0 holds a byte, which client 1 waits 5 s for, and client 2 then waits 100 ms for.
@@ -138,7 +138,7 @@ fn late_grants(lines: Str, said: [(Int, Client, Str)]) -> List<Failure> {
   for client in 0..3 { events.push((900, :ended(client, true, ""))) }
   var clients = greeted(events)
   played = full_play(edit clients, lines, 3)
-  expect played.outcome is :passed(_, _)
+  expect played.outcome is :passed(_, _, _)
   played.late_grants.values()
 }
 
@@ -204,6 +204,25 @@ test "a race is sent at once, after every wait if one of its clients is waiting"
     "0: unlock 0 1\n& 1: upgrade 0 1\n& 2: query shared 0 1",
   )
   expect clients.sent.last() == "0: unlock 0 1 & 2: query shared 0 1 at 5005"
+}
+
+test "a race only counts if two of its steps were sent" {
+  var clients = greeted([
+    (1, :said(0, "ok")),
+    (2, :said(1, "ok")),
+    (3, :said(0, "ok")),
+    (4, :ended(0, true, "")),
+    (4, :ended(1, true, "")),
+  ])
+  lines = """
+    0: upgrade 0 1
+    & 1: upgrade 0 1
+    0: unlock 0 1
+    & 1: unlock 0 1
+    0: unlock 0 1
+    & 1: upgrade 0 1
+    """
+  expect play(edit clients, lines) == :passed(3, Waits {}, 1)
 }
 
 test "a race is followed by a pause for the longest of its waits that's still open" {

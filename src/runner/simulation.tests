@@ -166,13 +166,13 @@ with Library = FakeLibrary {}, Wires = Mail {}, Trace = Watcher {}
 
 // The longest lag is more than a whole wait, so timeouts race with everything.
 test "a correct library passes, however its replies are delayed" (seed: u64) {
-  expect play_watched(seed, 100, each(0ms, 10ms, 150ms)).outcome is :passed(_, _)
+  expect play_watched(seed, 100, each(0ms, 10ms, 150ms)).outcome is :passed(_, _, _)
   expect not Trace.has_differed
 }
 
 // A reply may take a minute, and the tester is held up for two.
 test "a correct library passes, however long the tester is held up" (seed: u64) {
-  expect play_watched(seed, 100, 10ms, stall: 2m).outcome is :passed(_, _)
+  expect play_watched(seed, 100, 10ms, stall: 2m).outcome is :passed(_, _, _)
 }
 
 // The waits are far longer than the delays that the simulation adds to the clients.

@@ -2,28 +2,36 @@
 //
 // Steps that are drawn blindly seldom upgrade a lock that's held, or free a client that waits. So
 // the generator follows its script on a model, and aims at what it expects to be held. That's only
-// a guess, since the library chooses among waiters, and no verdict relies on it.
+// a guess, since the library chooses among waiters and racers, and no verdict relies on it.
 pub module
 
 import random
 import ../model/holdings { Lock, Mode, Range }
 import ../model/locks { Client, Locks }
-import ./steps { ClientCount, Millis, Request, Script, Step }
+import ./steps { ClientCount, Millis, Request, Script, Step, most_racers }
 
 pub type Count = Int where it >= 1
+pub type Percent = Int where 0 <= it <= 100
 
-// Every range lies in the file's first `bytes` bytes.
-pub data Shape { clients: ClientCount, steps: Count, bytes: Count, wait: Millis }
+// Every range lies in the file's first `bytes` bytes. `races` is the share of steps that race.
+pub data Shape {
+  clients: ClientCount,
+  steps: Count,
+  bytes: Count,
+  wait: Millis,
+  races: Percent = 0,
+}
 
 pub fn generate(seed: u64, shape: Shape) -> Script uses nothing {
   var rng = random.new(seed)
   edges = draw_edges(edit rng, shape)
   var generator = Generator { rng, shape, edges, expected: Locks.new(shape.clients) }
   var drawn = List<Step>()
-  for _ in 0..shape.steps {
-    step = generator.draw_step()
-    generator.follow(step)
-    drawn.push(step)
+  while drawn.size < shape.steps {
+    turn = generator.draw_turn(shape.steps - drawn.size)
+    if turn.any(step => generator.is_waiting(step.client)) { generator.waiters.clear() }
+    for step in turn { generator.follow(step) }
+    drawn.append(turn)
   }
 
   Script { clients: shape.clients, steps: drawn }
@@ -61,6 +69,88 @@ fn Generator.idle_clients(self) -> List<Client> {
   }
 
   idle
+}
+
+// Nothing is drawn for a race that can't be, so a seed with no races keeps its script.
+fn Generator.draw_turn(edit self, room: Count) -> List<Step> {
+  most = min(min(most_racers, @shape.clients), room)
+  if most >= 2 and @shape.races > 0 {
+    // A race has (2 + most) / 2 steps on average, so races start that much less often.
+    (racing, alone) = (2 * @shape.races, (2 + most) * (100 - @shape.races))
+    if @rng.below(racing + alone) < racing { return @draw_race(@rng.between(2, most)) }
+  }
+
+  [@draw_step()]
+}
+
+// Either the clients compete for bytes that are free, or one gives up bytes that the others want.
+fn Generator.draw_race(edit self, size: Size) -> List<Step> {
+  var clients = @idle_clients()
+  if clients.size < 2 { clients = List.filled_by(@shape.clients, client => client) }
+  racers = @rng.sample(clients, min(size, clients.size))
+
+  var race = List<Step>()
+  range = if @percent(40) and @draw_held_part(racers[0]) is some(part) {
+    race.push(Step { client: racers[0], request: @draw_holders_request(racers[0], part) })
+    part
+  } else {
+    @draw_free_range(racers[0])
+  }
+
+  // Nobody knows who will lose, so a loser that waits is seldom freed, and holds the script up.
+  // That's why it's mostly a holder's first rival that waits.
+  is_held = not race.is_empty()
+  for client in racers[race.size..] {
+    wait: Millis? = if @percent(if is_held and race.size == 1 { 60 } else { 5 }) {
+      @shape.wait
+    } else {
+      none
+    }
+
+    race.push(Step { client, request: @draw_rivals_request(client, range, wait) })
+  }
+
+  @rng.shuffle(edit race)
+  for edit step in race[1..] { step.races = true }
+  race
+}
+
+fn Generator.draw_held_part(edit self, client: Client) -> Range? {
+  lock = try @rng.choice(@expected.held[client].locks)
+  @draw_part(lock.range)
+}
+
+// Most of the file is soon locked, so this takes a few tries, and may not find one.
+fn Generator.draw_free_range(edit self, client: Client) -> Range {
+  var range = @draw_range()
+  for _ in 0..20 {
+    if not @expected.is_blocked(client, Lock { mode: :exclusive, range }) { break }
+    range = @draw_range()
+  }
+
+  range
+}
+
+fn Generator.draw_holders_request(edit self, client: Client, range: Range) -> Request {
+  if @percent(75) { return :unlock(range) }
+  if @expected.held[client].shares_all_of(range) { return :upgrade(range, @draw_wait()) }
+  :lock(Lock { mode: :shared, range }, @draw_wait())
+}
+
+fn Generator.draw_rivals_request(
+  edit self,
+  client: Client,
+  range: Range,
+  wait: Millis?,
+) -> Request {
+  mode: Mode = if @percent(25) { :shared } else { :exclusive }
+  lock = Lock { mode, range: if @percent(20) { @draw_around(range) } else { range } }
+  match @rng.below(100) {
+    0..=9 => :query(lock)
+    10..=49 if @expected.held[client].shares_all_of(range) => :upgrade(range, wait)
+    10..=14 => :unlock(range)
+    else => :lock(lock, wait)
+  }
 }
 
 fn Generator.draw_step(edit self) -> Step {
@@ -128,6 +218,13 @@ fn Generator.draw_part(edit self, whole: Range) -> Range {
   draw_between(edit @rng, inside, inside.size)
 }
 
+// The range, perhaps with one more edge on either side.
+fn Generator.draw_around(edit self, range: Range) -> Range {
+  first = @edges.partition_point(edge => edge < range.start) - @rng.below(2)
+  last = @edges.partition_point(edge => edge < range.end) + @rng.below(2)
+  Range { start: @edges[max(first, 0)], end: @edges[min(last, @edges.size - 1)] }
+}
+
 // A range from one edge to another that's at most `longest` places on.
 fn draw_between(edit rng: random.Rng, edges: [Int], longest: Int) -> Range {
   first = rng.below(edges.size - 1)
@@ -136,7 +233,6 @@ fn draw_between(edit rng: random.Rng, edges: [Int], longest: Int) -> Range {
 }
 
 fn Generator.follow(edit self, step: Step) {
-  if @is_waiting(step.client) { @waiters.clear() }
   if step.request is :unlock(range) { @expected.unlock(step.client, range) }
   if step.request.wanted() is some(wanted) {
     is_granted = @expected.try_lock(step.client, wanted)

@@ -10,8 +10,9 @@ test "a script has the shape that was asked for" (
   clients: FewClients,
   bytes: Count,
   wait: Millis,
+  races: Percent,
 ) {
-  script = generate(seed, Shape { clients, steps: 40, bytes, wait })
+  script = generate(seed, Shape { clients, steps: 40, bytes, wait, races })
   expect script.clients == clients and script.steps.size == 40
   for step in script.steps {
     expect step.request.range().end <= bytes
@@ -60,4 +61,41 @@ test "long scripts are what they always have been" {
 
   expect codec.hex(sha256.sha256(lines.join("\n")))
     == "250a1816dffa11e28bf357bb8944bfcb187c1a92c08d200e0343bedd284f6cd7"
+}
+
+fn races_in(script: Script) -> List<List<Step>> {
+  var races = List<List<Step>>()
+  for at, step in script.steps {
+    if not step.races and script.turn_at(at).size > 1 { races.push(script.turn_at(at)) }
+  }
+
+  races
+}
+
+test "roughly the share of steps that was asked for are in races, if there are clients for them" (
+  seed: u64,
+  clients: FewClients,
+  races: Percent,
+) {
+  script = generate(seed, Shape { ..usual, clients, steps: 4000, races })
+  share = races_in(script).sum(race => race.size) / 40
+  expect if clients == 1 or races == 0 {
+    races_in(script).is_empty()
+  } else {
+    (share - races).abs() <= 10
+  }
+}
+
+test "races have every size and kind of step, and contend for the same bytes" {
+  races = races_in(generate(1, Shape { ..usual, steps: 1000, races: 50 }))
+  expect Set.of(races.map(race => race.size)) == Set.of([2, 3, 4])
+  for part in [" lock shared", " lock exclusive", "unlock", "upgrade", "query", "wait"] {
+    expect races.any(race => race.any(step => step.races and step.line().contains(part)))
+  }
+
+  for race in races {
+    expect race.all(step => step.request.range().overlaps(race[0].request.range()))
+  }
+
+  expect races.any(race => race[0].request.range() != race[1].request.range())
 }

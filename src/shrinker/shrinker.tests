@@ -53,7 +53,7 @@ Judge is Replays {
       :cannot_start => return :no_verdict("no helper")
     }
 
-    :ran(if does_fail { :failed(failure_of(:bad_reply, script)) } else { :passed(0, Waits {}) })
+    :ran(if does_fail { :failed(failure_of(:bad_reply, script)) } else { :passed(0, Waits {}, 0) })
   }
 }
 
@@ -136,7 +136,7 @@ Guesser is Replays {
       }
     }
 
-    :ran(:passed(0, Waits {}))
+    :ran(:passed(0, Waits {}, 0))
   }
 }
 
@@ -191,7 +191,7 @@ Gambler is Replays {
       }
     }
 
-    :ran(:passed(0, Waits {}))
+    :ran(:passed(0, Waits {}, 0))
   }
 }
 
