@@ -16,7 +16,7 @@ for saved in $(grep -l '^# It failed' failures/*); do
   code=0
   "$PROGRAM" replay "$saved" --helper ./buggy > out || code=$?
   [ "$code" = 1 ] || { echo "$saved: the replay exited with $code"; exit 1; }
-  if [ "$(grep -c '^[0-9]*: ' "$saved")" -le 10 ]; then short=$((short + 1)); fi
+  if [ "$(grep -Ec '^(& )?[0-9]+: ' "$saved")" -le 10 ]; then short=$((short + 1)); fi
 done
 
 echo "$short of 7 were shrunk in time"

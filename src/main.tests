@@ -812,8 +812,10 @@ test "a run that's just within those limits isn't refused" with scenarios {
   })
 }
 
-const steady_bugs: List<Bug> =
-  Bug.all.filter(bug => bug is not :guesses_the_blocker | :loses_some_unlocks)
+const steady_bugs: List<Bug> = Bug.all.filter(
+  bug => bug is not :guesses_the_blocker | :loses_some_unlocks | :lets_go_of_its_mutex
+    | :misses_a_racing_unlock
+)
 
 test "each bug shrinks to a few steps, which fail again"
     with Library = FakeLibrary { bug: each(steady_bugs) }, scenarios {
@@ -822,6 +824,18 @@ test "each bug shrinks to a few steps, which fail again"
     path = result.stdout.words().first_where(word => word.ends_with(".txt:"))?.trim_suffix(":")
       else panic("nothing was shrunk")
     expect result.exit_code == 1 and reproducer.parse(saved_text(path)).script.steps.size <= 6
+    expect run_command("replay {path} --helper good").exit_code == 1
+  })
+}
+
+test "a bug that needs a race shrinks to one, which fails again"
+    with Library = FakeLibrary { bug: each(Bug.lets_go_of_its_mutex, :misses_a_racing_unlock) },
+      scenarios {
+  run_as_written()
+  with_tool(() => {
+    path = saved_path(run_command("{small_run} --seed 1 --jobs 1"))
+    shrunk = reproducer.parse(saved_text(path)).script.steps
+    expect shrunk.size <= 4 and shrunk.count(step => step.races) == 1
     expect run_command("replay {path} --helper good").exit_code == 1
   })
 }

@@ -19,9 +19,9 @@ check() {
   export BUG=$1
   most_steps=$2 reason=$3
   shift 3
-  expect_exit 1 "$PROGRAM" run --helper ./buggy --seed 1 --out "$BUG" "$@"
+  expect_exit 1 "$PROGRAM" run --helper ./buggy --seed 1 --races 0 --out "$BUG" "$@"
   saved=$(ls "$BUG"/seed-*.txt)
-  grep -q '^seed [0-9]' "$saved" && [ "$(grep -c '^[0-9]*: ' "$saved")" -le "$most_steps" ] ||
+  grep -q '^seed [0-9]' "$saved" && [ "$(grep -Ec '^(& )?[0-9]+: ' "$saved")" -le "$most_steps" ] ||
     { echo "$BUG wasn't shrunk: $(cat out)"; exit 1; }
 
   expect_exit 1 "$PROGRAM" replay "$saved" --helper ./buggy

@@ -13,6 +13,12 @@ grep -Eq '^passed: .* [1-9][0-9]* granted, [1-9][0-9]* timed out, [1-9][0-9]* de
 "$PROGRAM" run --helper ./helper --dir locks --seed 1 --scripts 8 --bytes 9223372036854775807
 "$PROGRAM" run --helper ./helper --dir locks --seed 1 --scripts 40 --jobs 20 --wait 2 --bytes 4
 
+# Every step races, with waits that run out in the race, and with hundreds of waiters beside it.
+"$PROGRAM" run --helper ./helper --dir locks --seed 1 --scripts 200 --jobs 20 --wait 2 --bytes 4 \
+  --races 100
+"$PROGRAM" run --helper ./helper --dir locks --seed 1 --scripts 1 --clients 400 --steps 2000 \
+  --bytes 4 --races 50
+
 # So many jobs keep the machine and the tester busy, which mustn't make a grant count as late.
 "$PROGRAM" run --helper ./helper --dir locks --seed 1 --scripts 256 --jobs 256 --timeout 60000
 

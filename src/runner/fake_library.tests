@@ -20,6 +20,11 @@ pub type Bug =
   | only_looks_at_the_end
   | gives_up_early
   | cries_deadlock
+  | lets_go_of_its_mutex
+  | misses_a_racing_unlock
+
+// How long a bug that needs a race leaves for another client to get in.
+const gap = 100us
 
 pub data Process { file: Text, id: Int }
 
@@ -29,6 +34,7 @@ pub shared port Library = FakeLibrary {
   has_bug,
   modes_of,
   blockers,
+  fill,
   try_lock,
   unlock,
   set_waiting,
@@ -127,9 +133,23 @@ fn query(process: Process, wanted: Lock) -> Text {
 }
 
 fn acquire(process: Process, wanted: Lock, wait: Millis?) -> Text {
+  if Library.has_bug(:lets_go_of_its_mutex) and Library.blockers(process, wanted).is_empty() {
+    _ = tasks.sleep(gap)
+    Library.fill(process, wanted.range, wanted.mode)
+    return "ok"
+  }
+
   if Library.try_lock(process, wanted) { return "ok" }
   millis = wait else return "busy"
   if Library.is_deadlocked(process, wanted) { return "deadlock" }
+
+  if Library.has_bug(:misses_a_racing_unlock) {
+    _ = tasks.sleep(gap)
+    if Library.blockers(process, wanted).is_empty() {
+      _ = tasks.sleep(Duration.from_ms(millis))
+      return "timeout"
+    }
+  }
 
   Library.set_waiting(process, wanted)
   patience = Duration.from_ms(if Library.has_bug(:gives_up_early) { millis / 2 } else { millis })

@@ -3,7 +3,7 @@
 import tasks
 import ../model/holdings { Lock, Mode }
 import ../model/locks { Client, Locks }
-import ../script/generator { Shape }
+import ../script/generator { Percent, Shape }
 import ../script/steps { Millis, Script, Step }
 import ./fake_library { Bug, FakeLibrary, Library, Process, file_size }
 import ./runner { Clients, Event, Play, Trace }
@@ -139,9 +139,14 @@ fn has_no_conflict(model: Locks) -> Bool {
   true
 }
 
-fn play(seed: u64, wait: Millis, lag: Duration, stall: Duration = 0s) -> Play {
-  script =
-    generator.generate(seed, Shape { clients: client_count, steps: 60, bytes: file_size, wait })
+fn play(seed: u64, races: Percent, wait: Millis, lag: Duration, stall: Duration) -> Play {
+  script = generator.generate(seed, Shape {
+    clients: client_count,
+    steps: 60,
+    bytes: file_size,
+    wait,
+    races,
+  })
 
   tasks.cancel_when(
     () => with Clients = FakeClients { stall } { runner.run(script, 1m) },
@@ -153,12 +158,18 @@ fn play(seed: u64, wait: Millis, lag: Duration, stall: Duration = 0s) -> Play {
 }
 
 // Plays the script while the simulation reorders its tasks, and watches the rules throughout.
-fn play_watched(seed: u64, wait: Millis, lag: Duration, stall: Duration = 0s) -> Play {
+fn play_watched(
+  seed: u64,
+  races: Percent,
+  wait: Millis,
+  lag: Duration,
+  stall: Duration = 0s,
+) -> Play {
   always(
     () => Wires.is_in_turn()
       and Trace.model.held.all(holdings => is_tidy(holdings.locks))
       and has_no_conflict(Trace.model),
-    () => simulate(only: [], () => play(seed, wait, lag, stall)),
+    () => simulate(only: [], () => play(seed, races, wait, lag, stall)),
   )
 }
 
@@ -166,18 +177,19 @@ with Library = FakeLibrary {}, Wires = Mail {}, Trace = Watcher {}
 
 // The longest lag is more than a whole wait, so timeouts race with everything.
 test "a correct library passes, however its replies are delayed" (seed: u64) {
-  expect play_watched(seed, 100, each(0ms, 10ms, 150ms)).outcome is :passed(_, _, _)
+  expect play_watched(seed, each(0, 20, 100), 100, each(0ms, 10ms, 150ms)).outcome
+    is :passed(_, _, _)
   expect not Trace.has_differed
 }
 
 // A reply may take a minute, and the tester is held up for two.
 test "a correct library passes, however long the tester is held up" (seed: u64) {
-  expect play_watched(seed, 100, 10ms, stall: 2m).outcome is :passed(_, _, _)
+  expect play_watched(seed, each(0, 50), 100, 10ms, stall: 2m).outcome is :passed(_, _, _)
 }
 
 // The waits are far longer than the delays that the simulation adds to the clients.
 test "a prompt grant is never called late, wherever the tester is held up" (seed: u64) {
-  expect play_watched(seed, 60_000, 10ms, stall: 2m).late_grants.is_empty()
+  expect play_watched(seed, each(0, 50), 60_000, 10ms, stall: 2m).late_grants.is_empty()
 }
 
 // A waiter that's wrongly granted can get in another client's way before its own reply arrives.
@@ -200,15 +212,23 @@ table faults_of(bug: Bug) -> [Fault] {
   :only_looks_at_the_end  => [:late_grant]
   :gives_up_early         => [:early_timeout]
   :cries_deadlock         => [:false_deadlock]
+  :lets_go_of_its_mutex   => [:no_order, :conflicting_grant]
+  :misses_a_racing_unlock => [:missed_wakeup]
 }
 
 // Some bugs only show while two clients wait at once, so the waits are far longer than the delays
 // that the simulation adds to each step.
 test "each bug is found within a few scripts, and the model stays sound meanwhile" {
   bug = each(Bug.all)
+  (races, lag): (Percent, Duration) = if bug is :lets_go_of_its_mutex | :misses_a_racing_unlock {
+    (50, 100us)
+  } else {
+    (0, 1ms)
+  }
+
   for seed in 0..30 {
     with Library = FakeLibrary { bug }, Wires = Mail {}, Trace = Watcher {} {
-      played = play_watched(u64(seed), 60_000, 1ms)
+      played = play_watched(u64(seed), races, 60_000, lag)
       found = if played.outcome is :failed(failure) {
         failure
       } else {
