@@ -72,6 +72,7 @@ pub fn shrink(original: Failing) -> Shrunk? {
     shrinker.remove_unused_steps()
     _ = shrinker.try_script(simpler.with_fewer_clients(shrinker.best))
     shrinker.remove_steps()
+    shrinker.shorten_races()
     _ = shrinker.try_script(simpler.with_small_offsets(shrinker.best))
     shrinker.simplify_requests()
     if (shrinker.kept.size, shrinker.patience) == before { break }
@@ -187,6 +188,15 @@ fn Shrinker.remove_steps(edit self) {
     while start < @best.steps.size {
       end = min(start + count, @best.steps.size)
       if not @try_script(simpler.without_steps(@best, start, end)) { start = end }
+    }
+  }
+}
+
+// A step may be needed, and yet not need to race.
+fn Shrinker.shorten_races(edit self) {
+  for position in 0..@best.steps.size {
+    for candidate in simpler.with_step_alone(@best, position) {
+      if @try_script(candidate) { break }
     }
   }
 }

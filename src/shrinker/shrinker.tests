@@ -11,6 +11,7 @@ type Rule =
   | two_clients_overlap
   | reaches_past(Int)
   | wants_exclusive
+  | races_after_unlock
   | always
   | never_again
   | reliable_down_to(Int)
@@ -33,6 +34,20 @@ fn has_overlap(script: Script) -> Bool {
   )
 }
 
+// Whether two locks race, in or after the turn of an unlock, and a query is in that turn or later.
+fn races_after_unlock(script: Script) -> Bool {
+  var has_unlocked = false, has_raced = false, start = 0
+  while start < script.steps.size {
+    turn = script.turn_at(start)
+    if turn.any(step => step.request is :unlock(_)) { has_unlocked = true }
+    if has_unlocked and turn.count(step => step.request is :lock(_, _)) >= 2 { has_raced = true }
+    if has_raced and turn.any(step => step.request is :query(_)) { return true }
+    start += turn.size
+  }
+
+  false
+}
+
 Judge is Replays {
   fn play(edit self, script: Script) -> Replays.play {
     key = "{script}"
@@ -42,6 +57,7 @@ Judge is Replays {
       :two_clients_overlap => has_overlap(script)
       :reaches_past(offset) => script.steps.any(step => step.request.range().end > offset)
       :wants_exclusive => script.steps.any(step => step.request.wanted()?.mode == :exclusive)
+      :races_after_unlock => races_after_unlock(script)
       :always => true
       :never_again => false
       :reliable_down_to(size) => script.steps.size >= size or plays <= failures_to_keep
@@ -255,4 +271,22 @@ test "a racing query is asked again alone" {
   script = script_of("0: unlock 0 1\n& 1: query shared 0 1")
   expect ways_to_play(script, :wrong_blocker)[1]
     == script_of("0: unlock 0 1\n& 1: query shared 0 1\n1: query shared 0 1")
+}
+
+fn kinds_in(script: Script) -> List<Text> {
+  script.steps.map(step => "{if step.races { "& " } else { "" }}{step.request.line().cut(' ').0}")
+}
+
+test "a race keeps only the steps that have to race" (seed: u64) {
+  script = each(
+    generator.generate(seed, Shape { clients: 5, steps: 100, bytes: 64, wait: 100, races: 100 }),
+    script_of("0: query shared 0 1\n& 1: lock shared 0 1\n& 2: unlock 0 1\n& 3: lock shared 0 1"),
+  )
+  if races_after_unlock(script) {
+    with Replays = Judge { rule: :races_after_unlock } {
+      shortest = shrink(Failing { script, failure: failure_of(:bad_reply, script) })
+      expect shortest.map(answer => kinds_in(answer.failing.script))
+        == ["unlock", "lock", "& lock", "query"]
+    }
+  }
 }

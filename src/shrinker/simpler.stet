@@ -19,6 +19,22 @@ pub fn with_request(script: Script, position: Size, request: Request) -> Script 
   Script { ..script, steps: changed }
 }
 
+// The scripts in which this step is played just before the rest of its race, or just after.
+pub fn with_step_alone(script: Script, position: Size) -> List<Script> {
+  start = script.steps[..=position].find_last_where(step => not step.races)
+    else panic("a script's first step doesn't race")
+  var rest = copy script.turn_at(start)
+  (before, after) = (script.steps[..start], script.steps[start + rest.size..])
+  alone = [Step { ..rest.remove(position - start), races: false }]
+  if rest.is_empty() { return [] }
+
+  rest[0].races = false
+  [
+    Script { ..script, steps: before + alone + rest + after },
+    Script { ..script, steps: before + rest + alone + after },
+  ]
+}
+
 // Drops the clients that have no steps, and numbers the rest in the order that they appear.
 pub fn with_fewer_clients(script: Script) -> Script {
   require not script.steps.is_empty()
