@@ -817,13 +817,14 @@ const steady_bugs: List<Bug> = Bug.all.filter(
     | :misses_a_racing_unlock
 )
 
-test "each bug shrinks to a few steps, which fail again"
+test "each bug shrinks to a few steps with no race, which fail again"
     with Library = FakeLibrary { bug: each(steady_bugs) }, scenarios {
   with_tool(() => {
-    result = run_command("{small_run} --seed 1 --jobs 1")
+    result = run_command("{small_run} --seed 1 --jobs 1 --races {each(0, 100)}")
     path = result.stdout.words().first_where(word => word.ends_with(".txt:"))?.trim_suffix(":")
       else panic("nothing was shrunk")
     expect result.exit_code == 1 and reproducer.parse(saved_text(path)).script.steps.size <= 6
+    expect not saved_text(path).contains("&")
     expect run_command("replay {path} --helper good").exit_code == 1
   })
 }

@@ -19,7 +19,7 @@ check() {
   export BUG=$1
   most_steps=$2 reason=$3
   shift 3
-  expect_exit 1 "$PROGRAM" run --helper ./buggy --seed 1 --races 0 --out "$BUG" "$@"
+  expect_exit 1 "$PROGRAM" run --helper ./buggy --seed 1 --races "$races" --out "$BUG" "$@"
   saved=$(ls "$BUG"/seed-*.txt)
   grep -q '^seed [0-9]' "$saved" && [ "$(grep -Ec '^(& )?[0-9]+: ' "$saved")" -le "$most_steps" ] ||
     { echo "$BUG wasn't shrunk: $(cat out)"; exit 1; }
@@ -29,6 +29,7 @@ check() {
   expect_exit 0 "$PROGRAM" replay "$saved" --helper ./good
 }
 
+races=0
 check names-itself 2 'was named'
 check crashes 1 'helper ended'
 check weak-exclusive 2 'a conflicting'
@@ -37,5 +38,15 @@ check 32-bit-offsets 2 'had been free' --bytes 1000000000000 --wait 30
 check never-wakes 3 'had been free' --wait 400 --steps 30
 check looks-once-more 3 'only granted as its wait ran out' --steps 30
 
+# A race shows these first, but they don't need one. Which of a bug's signs is saved can vary.
+races=100
+for bug_and_steps in 'names-itself 2' 'crashes 1' 'weak-exclusive 2' 'short-unlock 3'; do
+  set -- $bug_and_steps
+  rm -r "$1"
+  check "$1" "$2" ''
+  if grep '^& ' "$saved"; then echo "$BUG kept a race"; exit 1; fi
+done
+
 # Two locks and a query show this one by chance, and the query may have to be asked 16 times.
+races=0
 check guesses 20 'was named' --wait 10

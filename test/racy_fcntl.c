@@ -25,7 +25,9 @@ static int me, no_mutex, lets_go, misses_unlocks;
 
 static int has_bug(const char *name) { return getenv("BUG") && strcmp(getenv("BUG"), name) == 0; }
 
-static void join(int file) {
+// This runs before main, so that a client's first request is as quick as any other.
+__attribute__((constructor)) static void join(int argc, char **argv) {
+  int file = open(argv[argc - 1], O_RDWR);
   if (ftruncate(file, sizeof *table) != 0) abort();
   table = mmap(NULL, sizeof *table, PROT_READ | PROT_WRITE, MAP_SHARED, file, 0);
   if (table == MAP_FAILED || (me = table->clients++) >= MOST_CLIENTS) abort();
@@ -52,7 +54,7 @@ static pid_t blocker_of(struct flock *range) {
 }
 
 int __wrap_fcntl(int file, int command, struct flock *range) {
-  if (!table) join(file);
+  (void)file;
   if (range->l_start + range->l_len > BYTES) abort();
 
   enter();

@@ -34,6 +34,8 @@ pub fn can_join(earlier: [Step], client: Client) -> Bool {
   recent[first..].all(step => step.client != client)
 }
 
+pub fn Script.has_races(self) -> Bool { @steps.any(step => step.races) }
+
 // The steps that are sent together from `start` on. That's a *turn*: a race, or one step alone.
 pub fn Script.turn_at(self, start: Size) -> [Step] {
   require start < @steps.size

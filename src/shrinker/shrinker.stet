@@ -35,59 +35,36 @@ pub data Shrunk { failing: Failing, misses: Size }
 
 // Returns none if the fault shows too seldom, even in the original.
 pub fn shrink(original: Failing) -> Shrunk? {
-  // The last things that were replayed are the answer. Five of them failed as the original did, and
-  // the rest are its misses.
-  claim if succeeds and result is some(shrunk) {
-    ends_in_plays(
-      Replays.play.calls,
-      5,
-      shrunk.misses,
-      shrunk.failing.script,
-      original.failure.violation.fault,
-    )
-  }
+  claim if succeeds and result is some(shrunk) { was_just_confirmed(shrunk) }
 
-  // The failure that's reported is the last of those.
+  // Its fault is the original's, unless that raced, and this fails every time without a race.
   claim if succeeds and result is some(shrunk) {
-    last Replays.play returned :ran(:failed(failure))
-      and failure == shrunk.failing.failure
-      and failure.violation.fault == original.failure.violation.fault
+    shrunk.failing.failure.violation.fault == original.failure.violation.fault
+      or (original.script.has_races()
+        and not shrunk.failing.script.has_races()
+        and shrunk.misses == 0)
   }
 
   // It only gives up if a replay has passed, or has had another fault.
   claim if succeeds and result is none { has_missed(original.failure.violation.fault) }
 
-  fault = original.failure.violation.fault
-  script = original.script
-  var shrinker = Shrinker {
-    fault,
-    best: script,
-    steps_used: original.failure.steps_used,
-    kept: [script],
-  }
-
+  // Who wins each race is up to chance, so a bug that needs none is quicker to shrink without them.
+  var shrinker = Shrinker.new(original)
+  if shrinker.shrink_without_races() is some(shrunk) { return shrunk }
   if not shrinker.start() { return none }
-  loop {
-    before = (shrinker.kept.size, shrinker.patience)
-    shrinker.remove_unused_steps()
-    _ = shrinker.try_script(simpler.with_fewer_clients(shrinker.best))
-    shrinker.remove_steps()
-    shrinker.shorten_races()
-    _ = shrinker.try_script(simpler.with_small_offsets(shrinker.best))
-    shrinker.simplify_requests()
-    if (shrinker.kept.size, shrinker.patience) == before { break }
-  }
 
-  for kept in reverse shrinker.kept {
-    for candidate in ways_to_play(kept, fault) {
-      trial = play_until_failures(candidate, fault, final_failures, long_patience)
-      if trial is :kept_failing(failure, misses) {
-        return Shrunk { failing: Failing { script: candidate, failure }, misses }
-      }
-    }
-  }
+  // If the bug needs the races' steps in a certain order, a short script has fewer to try.
+  shrinker.search()
+  shrinker.shrink_without_races() else shrinker.confirm()
+}
 
-  none
+// Whether the last things that were replayed are this answer. Five of them had its fault, the last
+// of those is the failure that it reports, and the rest are its misses.
+spec fn was_just_confirmed(shrunk: Shrunk) -> Bool {
+  Failing { script, failure } = shrunk.failing
+  ends_in_plays(Replays.play.calls, 5, shrunk.misses, script, failure.violation.fault)
+    and last Replays.play returned :ran(:failed(latest))
+    and latest == failure
 }
 
 // A library may pick its blocker at random, and only sometimes pick a wrong one. A query changes
@@ -138,6 +115,64 @@ type Shrinker {
   steps_used: Size,
   kept: List<Script>,
   patience: Int = 1,
+}
+
+fn Shrinker.new(failing: Failing) -> Shrinker {
+  Shrinker {
+    fault: failing.failure.violation.fault,
+    best: failing.script,
+    steps_used: failing.failure.steps_used,
+    kept: [failing.script],
+  }
+}
+
+// Returns an answer if the best script keeps failing when its steps are played one at a time. The
+// fault may then be another, since only a race can have no order.
+fn Shrinker.shrink_without_races(self) -> Shrunk? {
+  used = simpler.without_steps(@best, @steps_used, @best.steps.size)
+  if not used.has_races() { return none }
+
+  for order in 0..simpler.order_count(used) {
+    script = simpler.without_races(used, order)
+    :failed(failure) = replay(script) else continue
+    trial = play_until_failures(script, failure.violation.fault, failures_to_keep, patience: 1)
+    if trial is :kept_failing(_, _) {
+      var alone = Shrinker.new(Failing { script, failure })
+      alone.search()
+      shrunk = try alone.confirm()
+      return if alone.fault == @fault or shrunk.misses == 0 { shrunk } else { none }
+    }
+  }
+
+  none
+}
+
+// Goes on until nothing simpler fails.
+fn Shrinker.search(edit self) {
+  loop {
+    before = (@kept.size, @patience)
+    @remove_unused_steps()
+    _ = @try_script(simpler.with_fewer_clients(@best))
+    @remove_steps()
+    @shorten_races()
+    _ = @try_script(simpler.with_small_offsets(@best))
+    @simplify_requests()
+    if (@kept.size, @patience) == before { return }
+  }
+}
+
+// Returns the latest script that was kept, of those that fail often enough to be the answer.
+fn Shrinker.confirm(self) -> Shrunk? {
+  for kept in reverse @kept {
+    for candidate in ways_to_play(kept, @fault) {
+      trial = play_until_failures(candidate, @fault, final_failures, long_patience)
+      if trial is :kept_failing(failure, misses) {
+        return Shrunk { failing: Failing { script: candidate, failure }, misses }
+      }
+    }
+  }
+
+  none
 }
 
 // Finds out how often the fault shows. Returns false if that's too seldom to go on.

@@ -290,3 +290,98 @@ test "a race keeps only the steps that have to race" (seed: u64) {
     }
   }
 }
+
+test "every order of a race is among those that are tried" {
+  script =
+    script_of("0: unlock 0 1\n& 1: unlock 0 1\n& 2: unlock 0 1\n& 3: unlock 0 1\n4: unlock 0 1")
+  tried = List.filled_by(simpler.order_count(script), order => simpler.without_races(script, order))
+  orders = tried.map(alone => alone.steps.map(step => step.client))
+  expect orders.size == 24 and Set.of(orders).size == 24 and orders[0] == [0, 1, 2, 3, 4]
+  expect orders.all(order => order[..4].sorted() == [0, 1, 2, 3] and order[4] == 4)
+  expect tried.all(alone => not alone.has_races())
+}
+
+// Fails one time in `odds` at a query, if a lock and then an unlock were carried out before it. A
+// race's steps are carried out backwards, but only one time in `race_odds`.
+type Backwards { rng: random.Rng, odds: Int, race_odds: Int }
+
+Backwards is Replays {
+  fn play(edit self, script: Script) -> Replays.play {
+    var has_locked = false, has_unlocked = false, used = 0
+    while used < script.steps.size {
+      var turn = copy script.turn_at(used)
+      if @rng.below(@race_odds) == 0 { turn.reverse() }
+      used += turn.size
+      for step in turn {
+        if step.request is :lock(_, _) { has_locked = true }
+        if step.request is :unlock(_) and has_locked { has_unlocked = true }
+        if step.request is :query(_) and has_unlocked and @rng.below(@odds) == 0 {
+          fault: Fault = if turn.size > 1 { :no_order } else { :bad_reply }
+          return :ran(:failed(Failure { ..failure_of(fault, script), steps_used: used }))
+        }
+      }
+    }
+
+    :ran(:passed(0, Waits {}, 0))
+  }
+}
+
+fn after_no_order(lines: Str, odds: Int, race_odds: Int) -> Failing {
+  script = script_of(lines)
+  with Replays = Backwards { rng: random.new(1), odds, race_odds } {
+    shrink(Failing { script, failure: failure_of(:no_order, script) })?.failing
+      else panic("it wasn't shrunk")
+  }
+}
+
+const query_races_first = """
+  0: lock shared 0 1
+  1: query shared 0 1
+  & 2: lock shared 0 1
+  & 0: unlock 0 1
+  """
+
+test "a bug that always shows without a race loses it, however seldom the race goes that way" {
+  shrunk = after_no_order(query_races_first, odds: 1, race_odds: each(1, 5, 1_000_000))
+  expect kinds_in(shrunk.script) == ["lock", "unlock", "query"]
+  expect shrunk.failure.violation.fault == :bad_reply
+}
+
+test "a bug that always shows without races loses all of them" {
+  lines = """
+    0: unlock 0 1
+    & 1: lock shared 0 1
+    0: query shared 0 1
+    & 1: upgrade 0 1
+    """
+  expect kinds_in(after_no_order(lines, odds: 1, race_odds: 2).script)
+    == ["lock", "unlock", "query"]
+}
+
+// Needs the first race as it's written, and the second backwards, which no one number gives.
+type Particular {}
+
+Particular is Replays {
+  fn play(self, script: Script) -> Replays.play {
+    :ran(match kinds_in(script).join(" ")[..] {
+      "lock & unlock query & upgrade" | "lock unlock query & upgrade" =>
+        :failed(failure_of(:no_order, script))
+      "lock unlock upgrade query" => :failed(failure_of(:bad_reply, script))
+      else => :passed(0, Waits {}, 0)
+    })
+  }
+}
+
+test "races are tried in other orders again, once there are fewer of them" {
+  script = script_of("0: lock shared 0 1\n& 1: unlock 0 1\n0: query shared 0 1\n& 1: upgrade 0 1")
+  with Replays = Particular {} {
+    shortest = shrink(Failing { script, failure: failure_of(:no_order, script) })
+    expect shortest.map(answer => kinds_in(answer.failing.script))
+      == ["lock", "unlock", "upgrade", "query"]
+  }
+}
+
+test "a bug that only shows by chance keeps its kind of fault, and so its race" {
+  shrunk = after_no_order(query_races_first, odds: 5, race_odds: 1)
+  expect shrunk.script.steps.size == 3 and shrunk.failure.violation.fault == :no_order
+}

@@ -35,6 +35,34 @@ pub fn with_step_alone(script: Script, position: Size) -> List<Script> {
   ]
 }
 
+// How many ways there are to order the script's longest race.
+pub fn order_count(script: Script) -> Size {
+  var most = 1, orders = 1, size = 1
+  for step in script.steps {
+    size = if step.races { size + 1 } else { 1 }
+    orders = if step.races { orders * size } else { 1 }
+    most = max(most, orders)
+  }
+
+  most
+}
+
+// Plays each race's steps one at a time. Order 0 is as they're written, and the numbers below
+// `order_count` give every order of each race.
+pub fn without_races(script: Script, order: Size) -> Script {
+  var alone = List<Step>()
+  while alone.size < script.steps.size {
+    var left = copy script.turn_at(alone.size), choices = order
+    while not left.is_empty() {
+      count = left.size
+      alone.push(Step { ..left.remove(choices % count), races: false })
+      choices /= count
+    }
+  }
+
+  Script { ..script, steps: alone }
+}
+
 // Drops the clients that have no steps, and numbers the rest in the order that they appear.
 pub fn with_fewer_clients(script: Script) -> Script {
   require not script.steps.is_empty()
