@@ -97,6 +97,23 @@ fn Holdings.append(edit self, mode: Mode, start: Int, end: Int) {
   }
 }
 
+// Whether another process can't have `wanted` while these are held.
+pub fn Holdings.conflicts_with(self, wanted: Lock) -> Bool {
+  claim result == @is_in_way_of(wanted)
+
+  prove every lock in @locks {
+    if lock.conflicts_with(wanted) { @holds(max(lock.range.start, wanted.range.start), lock.mode) }
+  }
+
+  @locks.any(lock => lock.conflicts_with(wanted))
+}
+
+pub spec fn Holdings.is_in_way_of(self, wanted: Lock) -> Bool {
+  any byte in wanted.range.start..wanted.range.end {
+    @holds(byte, :exclusive) or (wanted.mode is :exclusive and @holds(byte, :shared))
+  }
+}
+
 // Whether every byte of `range` is held shared. Merging has put all such bytes in one lock.
 pub fn Holdings.shares_all_of(self, range: Range) -> Bool {
   claim result == every byte in range.start..range.end { @holds(byte, :shared) }

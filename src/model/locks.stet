@@ -33,7 +33,7 @@ pub fn Locks.is_blocker(self, named: Client, asker: Client, wanted: Lock) -> Boo
         and not (lock.mode == :shared and wanted.mode == :shared)
     })
 
-  named != asker and @held[named].locks.any(lock => lock.conflicts_with(wanted))
+  named != asker and @held[named].conflicts_with(wanted)
 }
 
 pub fn Locks.is_blocked(self, asker: Client, wanted: Lock) -> Bool {

@@ -66,10 +66,6 @@ fn Call.move(self) -> Move? {
   }
 }
 
-fn Call.note_lock(edit self, is_blocked: Bool, now: MonotonicTime) {
-  @free_since = if is_blocked { none } else { @free_since else now }
-}
-
 // A wait can run out just as its lock comes free, so a library is only blamed if it had plenty of
 // time.
 fn Call.missed_its_wakeup(self) -> Bool {
@@ -101,7 +97,10 @@ pub type Referee {
 }
   claim @ids.size == @locks.held.size
   // Outside a race, only a waiter's reply is ever kept.
-  claim @is_racing() or every call in @calls { call.reply is none or call.may_wait() }
+  claim every call in @calls {
+    call.reply is none or call.may_wait() or (@is_racing() and call.move() is not none)
+  }
+  claim if @is_racing() { @has_open_requests() }
   // No client has two open requests.
   claim every later in 0..@calls.size {
     every earlier in 0..later { @calls[earlier].client != @calls[later].client }
@@ -366,6 +365,32 @@ pub fn Referee.note_reply(edit self, client: Client, reply: Reply?, now: Monoton
     }
   }
 
+  // A race only ends if some order explains its replies, and it only has no order if none does.
+  claim if (old self).is_racing() and not @is_racing() {
+    orders.can_explain(moves_in(with_reply(old @calls, client, reply)), old @locks, @ids)
+  }
+
+  claim if fails Violation(violation) and violation.fault is :no_order {
+    not orders.can_explain(moves_in(with_reply(old @calls, client, reply)), old @locks, @ids)
+  }
+
+  // If it answers a racing step that doesn't wait, nothing else is held against the reply.
+  claim every request: Request {
+    if (old self).is_racing()
+        and (old self).is_asked(client, request)
+        and request.wait() is none
+        and reply is some(said)
+        and orders.is_answer(request, said)
+        and fails Violation(violation) {
+      violation.fault is :no_order | :missed_wakeup
+    }
+  }
+
+  // While a race lasts, the model stays as it was, and a reply is owed.
+  claim if @is_racing() {
+    @locks == old @locks and (fails or @calls.any(call => call.reply is none))
+  }
+
   // Nothing but an `ok` changes the model.
   claim if reply != :ok and (old @calls).all(call => call.reply != :ok) { @locks == old @locks }
 
@@ -392,11 +417,64 @@ pub fn Referee.note_reply(edit self, client: Client, reply: Reply?, now: Monoton
 // already, since the first of them to get it would have found it as the replies say it's left.
 fn Referee.judge_race(edit self, now: MonotonicTime) {
   proved require @is_racing()
+  spec heard = moves_in(old @calls)
+
+  // It's judged exactly when each open request is a waiter that's blocked, and then it passes
+  // exactly when some order explains the replies.
+  claim (fails or not @is_racing()) == every call in old @calls {
+    if call.reply is none {
+      call.may_wait() and is_blocked_after(old @locks, heard, call)
+    }
+  }
+
+  claim if not @is_racing() {
+    succeeds
+      and orders.can_explain(heard, old @locks, @ids)
+      and orders.is_after(@locks, old @locks, heard)
+  }
+
+  claim if fails Violation(violation) {
+    violation.fault is :no_order and not orders.can_explain(heard, old @locks, @ids)
+  }
+
+  claim if @is_racing() or (old @calls).all(call => call.reply != :ok) { @locks == old @locks }
+  claim every client: Client { @is_owed_by(client) == (old self).is_owed_by(client) }
+  claim every call in @calls {
+    (@is_racing() or call.reply != :ok)
+      and any earlier in old @calls { call == Call { ..earlier, free_since: call.free_since } }
+  }
+
+  claim every call in old @calls {
+    if call.may_wait() and call.reply == :ok { @is_busy(call.client) or has_lock(@locks, call) }
+  }
+
+  claim every owner in 0..@ids.size {
+    every byte: Int {
+      every mode: Mode {
+        @locks.held[owner].holds(byte, mode) == (old @locks).held[owner].holds(byte, mode)
+          or any call in old @calls { call.reply == :ok and call.is_for(owner, byte) }
+      }
+    }
+  }
 
   moves = @calls.filter_map(call => call.move())
   held = orders.holdings_after(@locks, moves)
+  prove moves == heard
+  prove every call in @calls {
+    if call.request.wanted() is some(wanted) {
+      is_blocked_in(held, call.client, wanted) == is_blocked_after(@locks, heard, call)
+    }
+  }
+
   for edit call in @calls {
-    if call.may_wait() { call.note_lock(is_blocked_in(held, call), now) }
+    is_free = call.may_wait() and not is_blocked_in(held, call.client, call.wanted())
+    call.free_since = if is_free { call.free_since else now } else { none }
+  }
+
+  prove @calls.size == (old @calls).size and every at, call in old @calls {
+    @calls[at] == Call { ..call, free_since: @calls[at].free_since }
+      and (@calls[at].free_since is not none)
+        == (call.may_wait() and not is_blocked_after(@locks, heard, call))
   }
 
   if @calls.any(
@@ -408,16 +486,17 @@ fn Referee.judge_race(edit self, now: MonotonicTime) {
   first = @race[0]
   @locks = orders.model_after(@locks, @ids, moves)
     else fail Violation { fault: :no_order, client: first.step.client, step: first.position }
+  proof only_grants_change(@locks, old @locks, old @calls)
   @waits.granted += @calls.count(call => call.was_blocked and call.reply == :ok)
   @calls.retain(call => call.move() is none)
   @race.clear()
 }
 
-fn is_blocked_in(held: [Holdings], call: Call) -> Bool {
-  for client, holdings in held {
-    if client != call.client and holdings.locks.any(lock => lock.conflicts_with(call.wanted())) {
-      return true
-    }
+fn is_blocked_in(held: [Holdings], asker: Client, wanted: Lock) -> Bool {
+  claim result == any named in 0..held.size { named != asker and held[named].is_in_way_of(wanted) }
+
+  for named, holdings in held {
+    if named != asker and holdings.conflicts_with(wanted) { return true }
   }
 
   false
@@ -471,7 +550,7 @@ fn fault_in_ending(call: Call, reply: Reply, now: MonotonicTime) -> Fault? {
 }
 
 fn Referee.judge_waiters(edit self, now: MonotonicTime) {
-  proved require every call in @calls { call.may_wait() }
+  proved require not @is_racing() and every call in @calls { call.may_wait() }
   claim if fails Violation(violation) { (old self).is_busy(violation.client) }
   claim if (old @calls).all(call => call.reply is none) { succeeds }
   claim if (old @calls).all(call => call.reply != :ok) { @locks == old @locks }
@@ -482,7 +561,9 @@ fn Referee.judge_waiters(edit self, now: MonotonicTime) {
   }
 
   claim if fails Violation(violation) and violation.fault is :conflicting_grant {
-    @is_stuck() and any call in @calls { call.client == violation.client and call.reply == :ok }
+    @is_stuck()
+      and (any call in @calls { call.client == violation.client and call.reply == :ok })
+      and any call in old @calls { call.reply == :ok }
   }
 
   claim every owner in 0..@ids.size {
@@ -503,7 +584,8 @@ fn Referee.judge_waiters(edit self, now: MonotonicTime) {
 
   @apply_grants()
   for edit call in @calls {
-    call.note_lock(@locks.is_blocked(call.client, call.wanted()), now)
+    is_blocked = @locks.is_blocked(call.client, call.wanted())
+    call.free_since = if is_blocked { none } else { call.free_since else now }
   }
 
   // A waiter that's free may have its lock already, and that could explain the others' replies.
@@ -522,6 +604,7 @@ fn Referee.judge_waiters(edit self, now: MonotonicTime) {
 // One grant can make way for another, if it turns an exclusive lock into a shared one. The order
 // needs no search: every winner still has its lock, so no right grant can block another.
 fn Referee.apply_grants(edit self) {
+  proved require not @is_racing()
   claim every call in @calls { (old @calls).has(call) }
   claim every call in old @calls {
     @calls.has(call) or (call.reply == :ok and has_lock(@locks, call))
@@ -620,6 +703,20 @@ spec fn follows(
   }
 }
 
+// The calls, once the client has given this reply.
+spec fn with_reply(calls: [Call], client: Client, reply: Reply?) -> [Call] {
+  calls.map(call => if call.client == client { Call { ..call, reply } } else { call })
+}
+
+spec fn moves_in(calls: [Call]) -> [Move] { calls.filter_map(call => call.move()) }
+
+// Whether another client is in the call's way, once the moves have been made.
+spec fn is_blocked_after(before: Locks, moves: [Move], call: Call) -> Bool {
+  call.request.wanted() is some(wanted) and any named in 0..before.held.size {
+    named != call.client and orders.conflicts_after(before, moves, named, wanted)
+  }
+}
+
 // Whether the call's client holds all that it asked for.
 spec fn has_lock(locks: Locks, call: Call) -> Bool {
   call.request.wanted() is some(wanted)
@@ -661,5 +758,43 @@ spec fn Referee.is_stuck(self) -> Bool {
 pub spec fn Referee.upgrades_unshared_byte(self, step: Step) -> Bool {
   step.request is :upgrade(range, _) and any byte in range.start..range.end {
     not (step.client < @locks.held.size and @locks.held[step.client].holds(byte, :shared))
+  }
+}
+
+proof fn only_grants_change(after: Locks, before: Locks, calls: [Call]) {
+  require orders.is_after(after, before, moves_in(calls))
+  require every move in moves_in(calls) { move.client < before.held.size }
+  claim every call in calls {
+    if call.may_wait() and call.reply == :ok { has_lock(after, call) }
+  }
+
+  claim every owner in 0..after.held.size {
+    every byte: Int {
+      every mode: Mode {
+        after.held[owner].holds(byte, mode) == before.held[owner].holds(byte, mode)
+          or any call in calls { call.reply == :ok and call.is_for(owner, byte) }
+      }
+    }
+  }
+
+  heard = moves_in(calls)
+  prove every move in heard {
+    any call in calls {
+      call.client == move.client and call.request == move.request and call.reply == move.reply
+    }
+  }
+
+  prove every call in calls {
+    if call.may_wait() and call.reply == :ok { has_lock(after, call) }
+  } by {
+    if call.move() is some(move) and call.request.wanted() is some(wanted) {
+      prove heard.has(move)
+      prove every byte in wanted.range.start..wanted.range.end {
+        after.held[call.client].holds(byte, wanted.mode)
+      } by {
+        prove move.sets(call.client, byte)
+        prove orders.holds_after(before, heard, call.client, byte, wanted.mode)
+      }
+    }
   }
 }

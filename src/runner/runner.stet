@@ -104,7 +104,12 @@ pub fn run(script: Script, timeout: Duration) -> Play {
 
   var game = Game { referee: Referee.new(await_greetings(script.clients, timeout), timeout) }
   {
-    while game.steps_used < script.steps.size { game.play(script.turn_at(game.steps_used)) }
+    while game.steps_used < script.steps.size {
+      invariant game.steps_used <= script.steps.size and has_played(game.steps_used)
+
+      game.play(script.turn_at(game.steps_used))
+    }
+
     game.await_all_replies()
     game.await_exits(script.clients, timeout)
   } catch Violation(violation) {
@@ -121,7 +126,7 @@ pub fn run(script: Script, timeout: Duration) -> Play {
 // Whether the latest turn ended after that many of the script's steps.
 spec fn has_played(count: Int) -> Bool {
   (Game.play never called and count == 0)
-    or (last Game.play(player, turn) returned _ and count == player.steps_used + turn.size)
+    or (last Game.play(player, _) returned _ and count == player.steps_used)
 }
 
 fn next_event(deadline: MonotonicTime, is_last_chance: Bool) -> Event {
@@ -180,17 +185,23 @@ fn Game.failure(self, violation: Violation, locks: Locks) -> Failure {
 }
 
 fn Game.play(edit self, turn: [Step]) {
-  proved require @referee.is_settled()
-  claim if succeeds { @referee.is_settled() }
-
-  // The referee is told of each step that's sent, and it takes none for a client that's busy.
-  claim before Clients.send(steps) {
-    last Referee.note_sent(_, noted, _, _) returned _ and steps == noted.map(one => one.step)
+  proved require @referee.is_settled() and steps.has_different_clients(turn)
+  claim if succeeds {
+    @referee.is_settled() and @steps_used == old @steps_used + turn.size
   }
 
-  // The steps are sent once, and together, apart from those to skip. The referee takes none of
-  // those.
+  // The referee is told of each step that's sent, and it takes none for a client that's busy.
+  claim before Clients.send(written) {
+    last Referee.note_sent(_, noted, _, _) returned _ and written == noted.map(one => one.step)
+  }
+
+  // The steps are sent once, and together, apart from those to skip.
   claim Clients.send.calls.size <= 1
+  claim before Referee.note_sent(judge, noted, is_race, _) {
+    noted.map(one => one.step) == turn.filter(step => not judge.upgrades_unshared_byte(step))
+      and is_race == (turn.size > 1)
+  }
+
   claim if succeeds {
     Clients.send called or turn.all(step => @referee.upgrades_unshared_byte(step))
   }
@@ -202,17 +213,7 @@ fn Game.play(edit self, turn: [Step]) {
   // steps would race with them. That would make replays differ.
   if turn.any(step => @referee.is_busy(step.client)) { @await_all_replies() }
 
-  var sent = List<Sent>()
-  for at, step in turn {
-    position = @steps_used + at
-    if @referee.should_skip(step) {
-      Trace.skipped(position, step)
-    } else {
-      Trace.sent(position, step)
-      sent.push(Sent { position, step })
-    }
-  }
-
+  sent = steps_to_send(@referee, turn, @steps_used)
   @steps_used += turn.size
   if sent.is_empty() { return }
 
@@ -230,6 +231,38 @@ fn Game.play(edit self, turn: [Step]) {
   if blocked.filter_map(step => step.request.wait()).max() is some(millis) {
     @settle(Clock.monotonic() + Duration.from_ms(millis) / 50)
   }
+}
+
+// The turn begins at the position `first`.
+fn steps_to_send(judge: Referee, turn: [Step], first: Size) -> List<Sent> {
+  proved require steps.has_different_clients(turn)
+  claim result.map(one => one.step) == turn.filter(step => not judge.upgrades_unshared_byte(step))
+  claim result.size <= turn.size
+  claim every one in result {
+    turn.has(one.step) and not judge.upgrades_unshared_byte(one.step)
+  }
+
+  claim every later in 0..result.size {
+    every earlier in 0..later { result[earlier].step.client != result[later].step.client }
+  }
+
+  var sent = List<Sent>()
+  for at, step in turn {
+    invariant sent.map(one => one.step)
+      == turn[..at].filter(kept => not judge.upgrades_unshared_byte(kept))
+    invariant every one in sent {
+      turn[..at].has(one.step) and not judge.upgrades_unshared_byte(one.step)
+    }
+
+    if judge.should_skip(step) {
+      Trace.skipped(first + at, step)
+    } else {
+      Trace.sent(first + at, step)
+      sent.push(Sent { position: first + at, step })
+    }
+  }
+
+  sent
 }
 
 // Listens until the model is up to date, but at least until `earliest`.

@@ -29,6 +29,13 @@ pub data Script { clients: ClientCount, steps: List<Step> }
 
 // Whether the client's step can race with the last of these.
 pub fn can_join(earlier: [Step], client: Client) -> Bool {
+  // Any step of that client's is in an earlier turn.
+  claim if result {
+    every at in 0..earlier.size {
+      earlier[at].client != client or any later in at + 1..earlier.size { not earlier[later].races }
+    }
+  }
+
   recent = earlier.last_items(most_racers - 1)
   first = recent.find_last_where(step => not step.races) else return false
   recent[first..].all(step => step.client != client)
@@ -39,10 +46,27 @@ pub fn Script.has_races(self) -> Bool { @steps.any(step => step.races) }
 // The steps that are sent together from `start` on. That's a *turn*: a race, or one step alone.
 pub fn Script.turn_at(self, start: Size) -> [Step] {
   require start < @steps.size
+  claim 1 <= result.size <= @steps.size - start and result == @steps[start..start + result.size]
+  claim every step in result[1..] { step.races }
+  claim start + result.size == @steps.size or not @steps[start + result.size].races
+  claim has_different_clients(result)
 
   var end = start + 1
-  while end < @steps.size and @steps[end].races { end += 1 }
+  while end < @steps.size and @steps[end].races {
+    invariant start < end <= @steps.size and every at in start + 1..end { @steps[at].races }
+    invariant has_different_clients(@steps[start..end])
+
+    prove can_join(@steps[..end], @steps[end].client)
+    end += 1
+  }
+
   @steps[start..end]
+}
+
+pub spec fn has_different_clients(turn: [Step]) -> Bool {
+  every later in 0..turn.size {
+    every earlier in 0..later { turn[earlier].client != turn[later].client }
+  }
 }
 
 pub fn Request.range(self) -> Range {

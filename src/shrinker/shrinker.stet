@@ -115,7 +115,11 @@ type Shrinker {
   steps_used: Size,
   kept: List<Script>,
   patience: Int = 1,
+  had_races: ProofOnly<Bool>,
 }
+  claim not @kept.is_empty()
+  // A script never gains a race.
+  claim @had_races or (not @best.has_races() and every script in @kept { not script.has_races() })
 
 fn Shrinker.new(failing: Failing) -> Shrinker {
   Shrinker {
@@ -123,12 +127,20 @@ fn Shrinker.new(failing: Failing) -> Shrinker {
     best: failing.script,
     steps_used: failing.failure.steps_used,
     kept: [failing.script],
+    had_races: proof_only(failing.script.has_races()),
   }
 }
 
 // Returns an answer if the best script keeps failing when its steps are played one at a time. The
 // fault may then be another, since only a race can have no order.
 fn Shrinker.shrink_without_races(self) -> Shrunk? {
+  claim if succeeds and result is some(shrunk) {
+    was_just_confirmed(shrunk)
+      and @had_races
+      and not shrunk.failing.script.has_races()
+      and (shrunk.failing.failure.violation.fault == @fault or shrunk.misses == 0)
+  }
+
   used = simpler.without_steps(@best, @steps_used, @best.steps.size)
   if not used.has_races() { return none }
 
@@ -149,6 +161,8 @@ fn Shrinker.shrink_without_races(self) -> Shrunk? {
 
 // Goes on until nothing simpler fails.
 fn Shrinker.search(edit self) {
+  claim @fault == old @fault and @had_races == old @had_races
+
   loop {
     before = (@kept.size, @patience)
     @remove_unused_steps()
@@ -163,6 +177,14 @@ fn Shrinker.search(edit self) {
 
 // Returns the latest script that was kept, of those that fail often enough to be the answer.
 fn Shrinker.confirm(self) -> Shrunk? {
+  claim if succeeds and result is some(shrunk) {
+    was_just_confirmed(shrunk)
+      and shrunk.failing.failure.violation.fault == @fault
+      and (@had_races or not shrunk.failing.script.has_races())
+  }
+
+  claim if succeeds and result is none { has_missed(@fault) }
+
   for kept in reverse @kept {
     for candidate in ways_to_play(kept, @fault) {
       trial = play_until_failures(candidate, @fault, final_failures, long_patience)
@@ -177,6 +199,9 @@ fn Shrinker.confirm(self) -> Shrunk? {
 
 // Finds out how often the fault shows. Returns false if that's too seldom to go on.
 fn Shrinker.start(edit self) -> Bool {
+  claim @fault == old @fault and @had_races == old @had_races
+  claim if succeeds and not result { has_missed(@fault) }
+
   used = simpler.without_steps(@best, @steps_used, @best.steps.size)
   (@is_new(used) and @keep_if_it_fails(used, long_patience))
     or @keep_if_it_fails(@best, long_patience)
@@ -187,10 +212,14 @@ fn Shrinker.is_new(self, candidate: Script) -> Bool {
 }
 
 fn Shrinker.try_script(edit self, candidate: Script) -> Bool {
+  proved require @had_races or not candidate.has_races()
+
   @is_new(candidate) and @keep_if_it_fails(candidate, @patience)
 }
 
 fn Shrinker.keep_if_it_fails(edit self, candidate: Script, patience: Int) -> Bool {
+  proved require @had_races or not candidate.has_races()
+
   ways = ways_to_play(candidate, @fault)
   match play_until_failures(ways[ways.size - 1], @fault, failures_to_keep, patience) {
     :kept_failing(failure, misses) => {

@@ -50,6 +50,8 @@ pub fn order_count(script: Script) -> Size {
 // Plays each race's steps one at a time. Order 0 is as they're written, and the numbers below
 // `order_count` give every order of each race.
 pub fn without_races(script: Script, order: Size) -> Script {
+  claim not result.has_races()
+
   var alone = List<Step>()
   while alone.size < script.steps.size {
     var left = copy script.turn_at(alone.size), choices = order
