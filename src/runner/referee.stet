@@ -777,23 +777,14 @@ proof fn only_grants_change(after: Locks, before: Locks, calls: [Call]) {
     }
   }
 
-  heard = moves_in(calls)
-  prove every move in heard {
-    any call in calls {
-      call.client == move.client and call.request == move.request and call.reply == move.reply
-    }
-  }
-
   prove every call in calls {
     if call.may_wait() and call.reply == :ok { has_lock(after, call) }
   } by {
     if call.move() is some(move) and call.request.wanted() is some(wanted) {
-      prove heard.has(move)
       prove every byte in wanted.range.start..wanted.range.end {
         after.held[call.client].holds(byte, wanted.mode)
       } by {
         prove move.sets(call.client, byte)
-        prove orders.holds_after(before, heard, call.client, byte, wanted.mode)
       }
     }
   }

@@ -248,12 +248,6 @@ fn steps_to_send(judge: Referee, turn: [Step], first: Size) -> List<Sent> {
 
   var sent = List<Sent>()
   for at, step in turn {
-    invariant sent.map(one => one.step)
-      == turn[..at].filter(kept => not judge.upgrades_unshared_byte(kept))
-    invariant every one in sent {
-      turn[..at].has(one.step) and not judge.upgrades_unshared_byte(one.step)
-    }
-
     if judge.should_skip(step) {
       Trace.skipped(first + at, step)
     } else {

@@ -52,13 +52,7 @@ pub fn Script.turn_at(self, start: Size) -> [Step] {
   claim has_different_clients(result)
 
   var end = start + 1
-  while end < @steps.size and @steps[end].races {
-    invariant start < end <= @steps.size and every at in start + 1..end { @steps[at].races }
-    invariant has_different_clients(@steps[start..end])
-
-    prove can_join(@steps[..end], @steps[end].client)
-    end += 1
-  }
+  while end < @steps.size and @steps[end].races { end += 1 }
 
   @steps[start..end]
 }

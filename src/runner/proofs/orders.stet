@@ -36,8 +36,6 @@ proof fn fits_if_right(move: Move, model: Locks, done: [Move], before: Locks, id
   if move.request.subject() is some(wanted) {
     prove every named in 0..ids.size {
       model.is_blocker(named, move.client, wanted) == is_in_way(named, move, done, before)
-    } by {
-      prove model.held[named].conflicts_with(wanted) == conflicts_after(before, done, named, wanted)
     }
   }
 }
@@ -75,9 +73,6 @@ proof fn stays_on_course(
   claim every made in done { made.client != left[at].client }
 
   fits_if_right(left[at], model, done, before, ids)
-  prove is_split(done + [left[at]], left.without(at), moves)
-  prove every size in 0..=done.size { (done + [left[at]])[..size] == done[..size] }
-  prove explains(done + [left[at]], before, ids)
 }
 
 proof fn follows_move(after: Locks, model: Locks, move: Move, before: Locks, done: [Move]) {
@@ -133,18 +128,6 @@ proof fn is_still_right(move: Move, part: [Move], done: [Move], before: Locks, i
   require every made in done { not made.shuts_out(move) }
   require move.reply is :ok or not is_right(move, [], before, ids)
   claim is_right(move, done, before, ids)
-
-  if move.reply is :ok | :free {
-    prove every named in 0..ids.size {
-      if is_in_way(named, move, done, before) { is_in_way(named, move, part, before) }
-    }
-  } else {
-    prove every named in 0..ids.size {
-      if is_in_way(named, move, part, before) {
-        is_in_way(named, move, done, before) or is_in_way(named, move, [], before)
-      }
-    }
-  }
 }
 
 proof fn shuts_out_for_good(
@@ -167,6 +150,5 @@ proof fn shuts_out_for_good(
       max(taken.range.start, wanted.range.start),
       taken.mode,
     )
-    prove is_in_way(move.client, other, done, before)
   }
 }
