@@ -154,6 +154,7 @@ pub fn Referee.note_sent(edit self, sent: [Sent], is_race: Bool, now: MonotonicT
 
   claim every one in sent { @is_asked(one.step.client, one.step.request) }
   claim @locks == old @locks
+  claim @is_racing() == (is_race and not @is_settled())
 
   for one in sent { @open_call(one, now) }
 
@@ -364,6 +365,9 @@ pub fn Referee.note_reply(edit self, client: Client, reply: Reply?, now: Monoton
       }
     }
   }
+
+  // In a race, each reply that's accepted is a chance to judge it.
+  claim if succeeds and (old self).is_racing() { Referee.judge_race returned _ }
 
   // A race only ends if some order explains its replies, and it only has no order if none does.
   claim if (old self).is_racing() and not @is_racing() {
