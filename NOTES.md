@@ -61,7 +61,7 @@
 - Silence, a reply that doesn't answer its request, an early timeout, a false deadlock and a
   helper's death are reported at once in a race too, with the model from before it. A missed wakeup
   or a late grant has the model from after it.
-- A racing step counts as a blocked request that was granted if its lock was taken as the race began.
+- In the summary, a racing waiter's grant counts if another client was in its way as the race began.
 - `--races 0` gives each seed the script that it had before there were races.
 - A helper fails the script if it ends early, exits with another code than 0, prints a line that
   wasn't asked for, or prints one of over 4,096 bytes with its newline. Before every client is
