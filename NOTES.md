@@ -8,11 +8,9 @@
   held locks block, so a library that refuses a request because another is queued fails.
 - **What is an upgrade?** Here it makes part of a shared lock exclusive, in one step. The client
   keeps the shared lock while it waits, and if it's refused.
-- **Should a bug that shows by chance, and needs no race, lose its `&`?** Only a bug that shows
-  every time may change its kind of fault, and only a race can have no order. So if that's how such
-  a bug first showed, its shrunk script keeps a race. `--races 0` finds it without one.
-- **Is it still a race if all its steps but one are skipped?** Here it's judged and reported as one,
-  though the summary doesn't count it.
+- **What counts as progress when `--shrink-time` runs out?** Rule 3 still holds, so here it's only a
+  script that has had its five last failures by then. Those plays come out of the time, so a limit
+  that's barely over what a full shrink takes may run out, and what's saved may lag the search.
 - **How exact can a replay be?** It sends the same steps in the same order. Which blocker is named,
   and who wins a race or a wait, are still the library's choice, and waits run on the real clock. So
   a failure may not repeat on every play, and here a replay of a saved file makes several attempts.
@@ -33,6 +31,8 @@
    when the tester is paused.
 9. A race is accepted exactly when some order of its steps explains the replies, so a correct
    library is never blamed for who won.
+10. `run` ends no more than two seconds after `--shrink-time` is up, unless the machine holds it up,
+    and leaves no helper running. The failure is still left saved, with its seed.
 
 ## Other rules
 - A reply is late once `--timeout` has passed, on top of its request's wait, and that ends the
@@ -54,7 +54,8 @@
 - A step for a client that's still waiting is held back until every open wait has ended, and so is
   the rest of its race.
 - An upgrade is skipped unless the model says that its client holds all of the range shared. The
-  rest of its race is still sent.
+  rest of its race is still sent. A race with only one step sent is still judged and reported as a
+  race, though the summary doesn't count it.
 - A race is judged once every request that's still open is blocked by what the replies so far have
   left held. A waiter's `ok` that comes after that is judged as any waiter's is.
 - During a race, a waiter's lock counts as free from when the replies that free it have been heard.
@@ -74,8 +75,13 @@
   running. A miss is a play that passes or has another fault. If no script does that, the whole one
   is kept. Each replay of a hang takes `--timeout`, so lower that to shrink one.
 - That kind of fault is the original's, with one exception. A bug that shows every time without a
-  race shrinks to a script with no `&`, which may have another kind if it had no misses.
+  race shrinks to a script with no `&`, which may have another kind if it had no misses. A bug
+  that shows only by chance may keep an `&` that it doesn't need.
 - A shrunk race keeps only the steps that it needs.
+- A script that's saved when time runs out has fewer steps than the whole one, counting any repeated
+  query. It may still have steps, clients and races that it doesn't need.
+- If a signal or a helper that can't start stops the shrinking, the whole script stays, even with
+  `--shrink-time`.
 - A shrunk script's `attempts` is 20, and 20 more for each of those misses. Only a shrunk script's
   file says how often it failed, and that counts just those last plays.
 - If a query is so seldom answered wrongly that asking it once won't do, the shrunk script ends by
