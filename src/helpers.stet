@@ -28,6 +28,8 @@ pub data Setup { program: cli.Setting, folder: Path, shows_errors: Bool }
 
 // Each call has new processes and a new file, so nothing is left over from another script.
 pub fn play(setup: Setup, script: Script, timeout: Millis) -> Play {
+  claim never uses Children.send except [Helpers.send]
+
   file_changes.with_temp_folder_in(setup.folder, (name, _) => {
     file: Path = "{setup.folder}/{name}/records"
     io.save(file, "", durable: false)
@@ -86,6 +88,14 @@ fn Helpers.start(edit self, client: Client, setup: Setup, file: Path) {
 
 Helpers is Clients {
   fn send(edit self, steps: [Step]) -> Clients.send {
+    // Each step's client gets one line, which is that step's request, and nothing else is sent.
+    claim before Children<Client>.send(_, client, bytes) {
+      at = Children<Client>.send.calls.size
+      at < steps.size and client == steps[at].client and is_line_of(bytes, steps[at].request.line())
+    }
+
+    claim Children<Client>.send.calls.size == steps.size
+
     // A helper that takes no input is reported when it ends, or when its reply is late.
     for step in steps { _ = @processes.send(step.client, "{step.request.line()}\n") }
     @exchange(0s)
@@ -104,6 +114,8 @@ Helpers is Clients {
     :done
   }
 }
+
+spec fn is_line_of(bytes: [u8], text: Str) -> Bool { bytes == text.bytes + ['\n'] }
 
 fn Helpers.await_event(edit self, deadline: MonotonicTime) {
   while @events.is_empty() and not tasks.is_canceled() {
