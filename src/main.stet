@@ -27,6 +27,8 @@ type Command =
   | run(RunOptions)         // run random scripts, and shrink and save the first that fails
   | replay(file: cli.File)  // run a saved script, and show each step
 
+type ShrinkSeconds = Int where 0 <= it <= 86_400
+
 data RunOptions {
   seed: u64?,  // the first script's seed, which is random if it's left out
   scripts: Count = 100,  // how many scripts to run
@@ -37,6 +39,7 @@ data RunOptions {
   races: Percent = 20,  // roughly what share of the steps are in races
   timeout: Millis = reproducer.default_timeout,  // how long a reply may take, on top of any wait
   jobs: Count = 4,  // how many scripts to run at once, each on its own file
+  shrink_time: ShrinkSeconds?,  // how long shrinking may take, if there's to be a limit
   out: cli.File?,  // where to save a failure, if not in failures/
 }
   // Each job's whole script is in memory at once.
@@ -48,7 +51,11 @@ Options is cli.Cli {
 }
 
 RunOptions is cli.Cli {
-  wait as "--wait MS", races as "--races PERCENT", timeout as "--timeout MS", out as "--out FOLDER"
+  wait as "--wait MS",
+  races as "--races PERCENT",
+  timeout as "--timeout MS",
+  shrink_time as "--shrink-time SECONDS",
+  out as "--out FOLDER"
 }
 
 fn run(options: RunOptions, setup: Setup) -> u8 {
@@ -65,6 +72,7 @@ fn run(options: RunOptions, setup: Setup) -> u8 {
       races: options.races,
     },
     timeout: options.timeout,
+    shrink_time: options.shrink_time.map(seconds => Duration.from_seconds(seconds)),
   }
 
   found = plan.find_failure() else return 0

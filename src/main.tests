@@ -38,6 +38,22 @@ fn planned_reply(request: Str) -> Text {
   }
 }
 
+fn is_first_unlock() -> Bool {
+  io.save_new("/tmp/unlocked", "") catch _ { return false }
+  true
+}
+
+// The helpers "refuses…" answer an unlock with `busy`, and any other request without a thought.
+fn refuse_unlocks(name: Str, request: Str) {
+  if not request.starts_with("unlock") {
+    return print(if request.starts_with("query") { "free\n" } else { "ok\n" })
+  }
+
+  if name == "refuses-slowly-once" and is_first_unlock() { _ = tasks.sleep(4s) }
+  if name == "refuses-then-hangs" and not is_first_unlock() { _ = tasks.sleep(forever) }
+  print("busy\n")
+}
+
 // A helper's name says how it behaves. Any that isn't listed is a good one.
 fn helper_main(name: Str) -> u8 {
   process = fake_library.Process { file: "{Env.args()[0]}", id: unix.Process.pid() }
@@ -57,6 +73,8 @@ fn helper_main(name: Str) -> u8 {
       sleep_as_planned(line.utf8_lossy())
       print("{planned_reply(line.utf8_lossy())}\n")
     }
+    "refuses" | "refuses-slowly-once" | "refuses-then-hangs" =>
+      refuse_unlocks(name, line.utf8_lossy())
     "fills-its-line" => print("{"ok".pad_end(4095)}\n")
     "overfills-its-line" => print("{"ok".pad_end(4096)}\n")
     "clears-the-screen" => print("\u{1b}[2J\n")
@@ -638,7 +656,7 @@ fn whole_failure(options: Str, path: Str) -> Text {
   tool = start_command("run --helper hangs {options}")
   wait(7s)
   tool.signal(:int)
-  expect tool.wait_for_exit(1s) == 130
+  expect tool.wait_for_exit(1s) == 130 and tool.stdout().ends_with(", and shrinking\n")
   saved_text(path)
 }
 
@@ -937,5 +955,126 @@ test "a failure that doesn't repeat is saved whole, and said to be" with scenari
       run_command("run --helper crashes-once --seed 5 --scripts 1 --clients 1 --steps 4 --bytes 8")
     expect result.exit_code == 1 and result.stdout.contains("not shrunk")
     expect reproducer.parse(saved_text("failures/seed-5.txt")).script.steps.size == 4
+  })
+}
+
+const six_steps = "--seed 2 --scripts 1 --clients 1 --steps 6"
+
+const refusal = """
+  the reply doesn't answer the request
+    at step 2, 0: unlock 11 36
+    it said: busy
+    model: 0 holds exclusive 46 1
+
+  """
+
+fn after_refusal(ending: Str) -> CommandResult {
+  found = "running 1 script from seed 2\nseed 2 failed: {refusal}"
+  CommandResult {
+    exit_code: 1,
+    stdout: "{found}saved in failures/seed-2.txt, and shrinking\n{ending}",
+  }
+}
+
+test "with no time to shrink, the whole script stays, and fails again" with scenarios {
+  with_tool(() => {
+    expect run_command("run --helper refuses {six_steps} --shrink-time 0")
+      == after_refusal("not shrunk, because time ran out\n")
+    saved = reproducer.parse(saved_text("failures/seed-2.txt"))
+    expect saved.seed == 2 and saved.script.steps.size == 6
+
+    shown = """
+      step 1, 0: lock exclusive 46 1
+        0 says ok
+        model: 0 holds exclusive 46 1
+      step 2, 0: unlock 11 36
+        0 says busy
+      failed: {refusal}
+      """
+    expect run_command("replay failures/seed-2.txt --helper refuses")
+      == CommandResult { exit_code: 1, stdout: shown }
+  })
+}
+
+test "a shrink that ends in time is as it is with no limit, however long the search took"
+    with scenarios {
+  with_tool(() => {
+    (options, timeout) = each(
+      ("--helper refuses", 5000),
+      ("--helper refuses --shrink-time 86400", 5000),
+      ("--helper refuses-slowly-once --timeout 9000 --shrink-time 3", 9000),
+    )
+    text = """
+      # Failed: the reply doesn't answer the request
+      #   at step 1, 0: unlock 0 1
+      #   it said: busy
+      #   model: nothing is held
+      # It failed 5 times in 5 plays.
+      # Generated by: {six_steps} --bytes 64 --wait 100 --races 20
+      seed 2
+      clients 1
+      timeout {timeout}
+      attempts 20
+      0: unlock 0 1
+
+      """
+    expect run_command("run {six_steps} {options}")
+      == after_refusal("shrunk to 1 step in failures/seed-2.txt:\n\n{text}")
+    expect saved_text("failures/seed-2.txt") == text
+  })
+}
+
+test "time runs out even in a play whose helper has hung" with scenarios {
+  with_tool(() => {
+    start = Clock.monotonic()
+    expect run_command(
+      "run --helper refuses-then-hangs {six_steps} --timeout 60000 --shrink-time 1"
+    ) == after_refusal("not shrunk, because time ran out\n")
+    expect 1s <= Clock.monotonic() - start <= 3s
+    expect reproducer.parse(saved_text("failures/seed-2.txt")).script.steps.size == 6
+  })
+}
+
+test "--shrink-time doesn't limit a run that passes" with scenarios {
+  with_tool(() => {
+    plan_delays("unlock 11 36", [300])
+    plan = generator.generate(2, Shape { clients: 1, steps: 6, bytes: 64, wait: 100, races: 20 })
+    for step in plan.steps {
+      if step.request is :query(_) { write_file("/tmp/reply to {step.request.line()}", "free") }
+    }
+
+    expect run_command("run --helper sleeps {six_steps} --shrink-time 0") == CommandResult {
+      stdout: """
+        running 1 script from seed 2
+        passed: 6 steps; blocked requests: 0 granted, 0 timed out, 0 deadlocked; races: 0
+
+        """,
+    }
+  })
+}
+
+test "--shrink-time is a whole number up to 86,400, which a replay doesn't take" with scenarios {
+  with_tool(() => {
+    write_file("script", "clients 1\n0: unlock 0 1")
+    command = each(
+      "run --shrink-time 86401",
+      "run --shrink-time -1",
+      "run --shrink-time 1.5",
+      "run --shrink-time 5s",
+      "replay script --shrink-time 5",
+    )
+    result = run_command("{command} --helper good")
+    expect result.exit_code == 2 and result.stdout == "" and result.stderr.contains("--shrink-time")
+  })
+}
+
+test "a signal, or a helper that can't start, isn't taken for the end of the time" with scenarios {
+  with_tool(() => {
+    expect whole_failure("--seed 5 --scripts 1 --shrink-time 60", "failures/seed-5.txt")
+      == whole_failure("--seed 5 --scripts 1", "failures/seed-5-2.txt")
+
+    result = run_command("run --helper starts-once {six_steps} --shrink-time 60")
+    expect result.exit_code == 1 and result.stdout.ends_with(", and shrinking\n")
+    expect result.stderr.starts_with("locktest: shrinking stopped: starts-once didn't start")
   })
 }

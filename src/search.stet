@@ -11,6 +11,7 @@ import ./script/generator { Count, Shape }
 import ./script/reproducer { Reproducer }
 import ./script/steps { Millis, Script }
 import ./shrinker/shrinker { Failing, Replays, Stopped }
+import ./shrinker/timed
 
 // A script may fail only some of the time, and no number of failures shows that it won't pass next.
 // So the saved file asks for this many attempts, and as many again for each miss among the
@@ -27,6 +28,7 @@ pub data Search {
   jobs: Count,
   shape: Shape,
   timeout: Millis,
+  shrink_time: Duration?,
 }
 
 pub data Found { seed: u64, failing: Failing }
@@ -130,8 +132,18 @@ pub fn Search.save_and_shrink(self, found: Found, folder: Path) {
   file: Path = "{folder}/{name}"
   say("saved in {file.display()}, and shrinking")
 
-  shrunk = with Replays = Replayer { search: self } { shrinker.shrink(failing) }
-  some(shortest) = shrunk else return say("not shrunk, because it fails that way too seldom")
+  ending: timed.Ending = with Replays = Replayer { search: self } {
+    match @shrink_time {
+      some(limit) => timed.shrink_within(limit, failing)
+      none => :finished(shrinker.shrink(failing))
+    }
+  }
+
+  shortest = match ending {
+    :finished(some(shrunk)) => shrunk
+    :finished(none) => return say("not shrunk, because it fails that way too seldom")
+    :out_of_time => return say("not shrunk, because time ran out")
+  }
 
   text = @reproducer_text(seed, shortest.failing, shortest.misses)
   as_cleanup(() => io.save(file, text))
