@@ -51,6 +51,7 @@ fn refuse_unlocks(name: Str, request: Str) {
 
   if name == "refuses-slowly-once" and is_first_unlock() { _ = tasks.sleep(4s) }
   if name == "refuses-then-hangs" and not is_first_unlock() { _ = tasks.sleep(forever) }
+  if name == "refuses-slowly" { _ = tasks.sleep(1s) }
   print("busy\n")
 }
 
@@ -73,7 +74,7 @@ fn helper_main(name: Str) -> u8 {
       sleep_as_planned(line.utf8_lossy())
       print("{planned_reply(line.utf8_lossy())}\n")
     }
-    "refuses" | "refuses-slowly-once" | "refuses-then-hangs" =>
+    "refuses" | "refuses-slowly" | "refuses-slowly-once" | "refuses-then-hangs" =>
       refuse_unlocks(name, line.utf8_lossy())
     "fills-its-line" => print("{"ok".pad_end(4095)}\n")
     "overfills-its-line" => print("{"ok".pad_end(4096)}\n")
@@ -1032,6 +1033,61 @@ test "time runs out even in a play whose helper has hung" with scenarios {
     ) == after_refusal("not shrunk, because time ran out\n")
     expect 1s <= Clock.monotonic() - start <= 3s
     expect reproducer.parse(saved_text("failures/seed-2.txt")).script.steps.size == 6
+  })
+}
+
+test "when time runs out, the shortest script that has failed five more times is saved"
+    with scenarios {
+  with_tool(() => {
+    text = """
+      # Failed: the reply doesn't answer the request
+      #   at step 2, 0: unlock 11 36
+      #   it said: busy
+      #   model: 0 holds exclusive 46 1
+      # It failed 5 times in 5 plays.
+      # Generated by: {six_steps} --bytes 64 --wait 100 --races 20
+      seed 2
+      clients 1
+      timeout 5000
+      attempts 20
+      0: lock exclusive 46 1
+      0: unlock 11 36
+
+      """
+    expect run_command("run --helper refuses-slowly {six_steps} --shrink-time 10")
+      == after_refusal("shrunk to 2 steps in failures/seed-2.txt before time ran out:\n\n{text}")
+    expect saved_text("failures/seed-2.txt") == text
+  })
+}
+
+type ShortLimit = Int where 0 <= it <= 8
+
+// The helpers' timeout is also the time that each failing play takes, so it varies where time ends.
+test "whenever time runs out, a run ends, and leaves a failure that replays and no lock file" (
+  seconds: ShortLimit,
+  timeout: Wait,
+) with scenarios {
+  run_as_written()
+  with_tool(() => {
+    options = "--seed 5 --scripts 1 --clients 3 --steps 9 --wait 1 --timeout {timeout}"
+    started = Clock.monotonic()
+    result = run_command("run --helper hangs {options} --shrink-time {seconds}")
+    expect Clock.monotonic() - started <= 1s * (seconds + 2)
+    expect result.exit_code == 1 and result.stderr == ""
+
+    text = saved_text("failures/seed-5.txt")
+    saved = reproducer.parse(text)
+    expect saved.seed == 5
+    expect result.stdout.ends_with(
+      if saved.script.steps.size == 9 {
+        "not shrunk, because time ran out\n"
+      } else {
+        ":\n\n{text}"
+      }
+    )
+    expect main_host()
+      .edit_disk(disk => disk.files.all((path, _) => not path.ends_with("/records")))
+    expect run_command("replay failures/seed-5.txt --helper hangs").exit_code == 1
   })
 }
 

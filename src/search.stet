@@ -139,16 +139,17 @@ pub fn Search.save_and_shrink(self, found: Found, folder: Path) {
     }
   }
 
-  shortest = match ending {
-    :finished(some(shrunk)) => shrunk
+  (shortest, caveat) = match ending {
+    :finished(some(shrunk)) => (shrunk, "")
+    :out_of_time(some(shrunk)) => (shrunk, " before time ran out")
     :finished(none) => return say("not shrunk, because it fails that way too seldom")
-    :out_of_time => return say("not shrunk, because time ran out")
+    :out_of_time(none) => return say("not shrunk, because time ran out")
   }
 
   text = @reproducer_text(seed, shortest.failing, shortest.misses)
   as_cleanup(() => io.save(file, text))
   size = shortest.failing.script.steps.size
-  say("shrunk to {size.with_noun("step", "steps")} in {file.display()}:\n\n{text}")
+  say("shrunk to {size.with_noun("step", "steps")} in {file.display()}{caveat}:\n\n{text}")
 }
 
 type Replayer { search: Search }

@@ -7,7 +7,7 @@ import ../script/steps { Script, Step }
 import ./simpler
 
 // A library may fail by chance, so a simpler script has to fail this often to be kept.
-const failures_to_keep = 3
+internal const failures_to_keep = 3
 
 // Among many tries, some pass that test by luck. So the answer has to fail this often more.
 pub const final_failures = 5
@@ -26,6 +26,19 @@ const query_counts = [1, 2, 4, 8, 16, 32]
 pub port Replays {
   play(script: Script) within forever -> ran(Outcome) | no_verdict(why: Text)
 }
+
+// Is told of each script that the search goes on from, and how long its `failures_to_keep` took.
+pub port Progress {
+  kept(script: Script, fault: Fault, took: Duration)
+}
+
+type NoProgress {}
+
+NoProgress is Progress {
+  fn kept(self, _script: Script, _fault: Fault, _took: Duration) {}
+}
+
+default Progress = NoProgress {}
 
 pub data Failing { script: Script, failure: Failure }
 pub data Stopped { why: Text }
@@ -147,8 +160,10 @@ fn Shrinker.shrink_without_races(self) -> Shrunk? {
   for order in 0..simpler.order_count(used) {
     script = simpler.without_races(used, order)
     :failed(failure) = replay(script) else continue
+    started = Clock.monotonic()
     trial = play_until_failures(script, failure.violation.fault, failures_to_keep, patience: 1)
     if trial is :kept_failing(_, _) {
+      Progress.kept(script, failure.violation.fault, Clock.monotonic() - started)
       var alone = Shrinker.new(Failing { script, failure })
       alone.search()
       shrunk = try alone.confirm()
@@ -186,11 +201,26 @@ fn Shrinker.confirm(self) -> Shrunk? {
   claim if succeeds and result is none { has_missed(@fault) }
 
   for kept in reverse @kept {
-    for candidate in ways_to_play(kept, @fault) {
-      trial = play_until_failures(candidate, @fault, final_failures, long_patience)
-      if trial is :kept_failing(failure, misses) {
-        return Shrunk { failing: Failing { script: candidate, failure }, misses }
-      }
+    if confirm_script(kept, @fault) is some(shrunk) { return shrunk }
+  }
+
+  none
+}
+
+// Returns an answer if some way to play the script has the fault often enough.
+internal fn confirm_script(script: Script, fault: Fault) -> Shrunk? {
+  claim if succeeds and result is some(shrunk) {
+    was_just_confirmed(shrunk)
+      and shrunk.failing.failure.violation.fault == fault
+      and (script.has_races() or not shrunk.failing.script.has_races())
+  }
+
+  claim if succeeds and result is none { has_missed(fault) }
+
+  for candidate in ways_to_play(script, fault) {
+    trial = play_until_failures(candidate, fault, final_failures, long_patience)
+    if trial is :kept_failing(failure, misses) {
+      return Shrunk { failing: Failing { script: candidate, failure }, misses }
     }
   }
 
@@ -221,8 +251,10 @@ fn Shrinker.keep_if_it_fails(edit self, candidate: Script, patience: Int) -> Boo
   proved require @had_races or not candidate.has_races()
 
   ways = ways_to_play(candidate, @fault)
+  started = Clock.monotonic()
   match play_until_failures(ways[ways.size - 1], @fault, failures_to_keep, patience) {
     :kept_failing(failure, misses) => {
+      Progress.kept(candidate, @fault, Clock.monotonic() - started)
       if candidate != @best { @kept.push(candidate) }
       @best = candidate
       @steps_used = min(failure.steps_used, candidate.steps.size)
