@@ -116,7 +116,13 @@ pub fn Search.save_and_shrink(self, found: Found, folder: Path) {
   // What's written out is the script that was found, or the shrinker's answer for it.
   claim before Search.reproducer_text(_, seed, written, misses) {
     seed == found.seed
-      and if shrinker.shrink called {
+      and if timed.shrink_within called {
+        last timed.shrink_within(_, original) returned ending
+          and original == found.failing
+          and ending is :finished(some(shortest)) | :out_of_time(some(shortest))
+          and written == shortest.failing
+          and misses == shortest.misses
+      } else if shrinker.shrink called {
         last shrinker.shrink(original) returned some(shortest)
           and original == found.failing
           and written == shortest.failing

@@ -43,8 +43,9 @@ default Progress = NoProgress {}
 pub data Failing { script: Script, failure: Failure }
 pub data Stopped { why: Text }
 
-// It took `misses` plays without the fault to get the script's `final_failures`.
-pub data Shrunk { failing: Failing, misses: Size }
+// It took `misses` plays without the fault to get the script's `final_failures`. Only
+// `confirm_script` makes one.
+pub type Shrunk { pub readonly failing: Failing, pub readonly misses: Size }
 
 // Returns none if the fault shows too seldom, even in the original.
 pub fn shrink(original: Failing) -> Shrunk? {
@@ -147,9 +148,9 @@ fn Shrinker.new(failing: Failing) -> Shrinker {
 // Returns an answer if the best script keeps failing when its steps are played one at a time. The
 // fault may then be another, since only a race can have no order.
 fn Shrinker.shrink_without_races(self) -> Shrunk? {
+  claim if succeeds and result is some(shrunk) { was_just_confirmed(shrunk) }
   claim if succeeds and result is some(shrunk) {
-    was_just_confirmed(shrunk)
-      and @had_races
+    @had_races
       and not shrunk.failing.script.has_races()
       and (shrunk.failing.failure.violation.fault == @fault or shrunk.misses == 0)
   }
@@ -192,9 +193,9 @@ fn Shrinker.search(edit self) {
 
 // Returns the latest script that was kept, of those that fail often enough to be the answer.
 fn Shrinker.confirm(self) -> Shrunk? {
+  claim if succeeds and result is some(shrunk) { was_just_confirmed(shrunk) }
   claim if succeeds and result is some(shrunk) {
-    was_just_confirmed(shrunk)
-      and shrunk.failing.failure.violation.fault == @fault
+    shrunk.failing.failure.violation.fault == @fault
       and (@had_races or not shrunk.failing.script.has_races())
   }
 
@@ -209,9 +210,9 @@ fn Shrinker.confirm(self) -> Shrunk? {
 
 // Returns an answer if some way to play the script has the fault often enough.
 internal fn confirm_script(script: Script, fault: Fault) -> Shrunk? {
+  claim if succeeds and result is some(shrunk) { was_just_confirmed(shrunk) }
   claim if succeeds and result is some(shrunk) {
-    was_just_confirmed(shrunk)
-      and shrunk.failing.failure.violation.fault == fault
+    shrunk.failing.failure.violation.fault == fault
       and (script.has_races() or not shrunk.failing.script.has_races())
   }
 

@@ -12,6 +12,22 @@ pub type Ending = finished(Shrunk?) | out_of_time(progress: Shrunk?)
 
 // The limit also ends a play that's under way.
 pub fn shrink_within(limit: Duration, original: Failing) -> Ending {
+  claim if succeeds and result is :finished(answer) {
+    last shrinker.shrink(whole) returned real and whole == original and real == answer
+  }
+
+  claim if succeeds and result is :out_of_time(some(shrunk)) {
+    shrunk.failing.script.steps.size < original.script.steps.size
+  }
+
+  // Its fault is the original's, unless that raced, and this fails every time without a race.
+  claim if succeeds and result is :out_of_time(some(shrunk)) {
+    shrunk.failing.failure.violation.fault == original.failure.violation.fault
+      or (original.script.has_races()
+        and not shrunk.failing.script.has_races()
+        and shrunk.misses == 0)
+  }
+
   var keeper = Keeper.new(original, limit)
   :finished(
     tasks.limit_waits(limit, () => with Replays, Progress = edit keeper {
@@ -21,6 +37,10 @@ pub fn shrink_within(limit: Duration, original: Failing) -> Ending {
       return :out_of_time(keeper.shortest)
     }
   )
+}
+
+spec fn was_confirmed(shrunk: Shrunk) -> Bool {
+  any shrinker.confirm_script returned some(answer) { answer == shrunk }
 }
 
 type Original { steps: Size, fault: Fault, has_races: Bool }
@@ -39,6 +59,17 @@ type Keeper {
   candidates: List<Candidate> = [],
   due: MonotonicTime? = none,
 }
+  claim if @shortest is some(shrunk) {
+    Failing { script, failure } = shrunk.failing
+    script.steps.size < @original.steps
+      and (failure.violation.fault == @original.fault
+        or (@original.has_races and not script.has_races() and shrunk.misses == 0))
+  }
+  claim every method { @original == old @original }
+  // A script is only kept once it has had its final failures, as any answer has.
+  claim every method {
+    @shortest == old @shortest or (@shortest is some(shrunk) and was_confirmed(shrunk))
+  }
 
 fn Keeper.new(original: Failing, limit: Duration) -> Keeper {
   Failing { script, failure } = original
@@ -70,6 +101,11 @@ Keeper is Progress {
 
 Keeper is Replays {
   fn play(edit self, script: Script) -> Replays.play {
+    // The outcome is that of this very script.
+    claim if result is :ran(outcome) {
+      last Replays.play(played) returned :ran(real) and played == script and real == outcome
+    }
+
     if @due is some(due) {
       // A play that hangs mustn't cost the progress so far. So it's ended, and made again later.
       time_left = due - Clock.monotonic()
