@@ -82,18 +82,18 @@ spec fn was_just_confirmed(shrunk: Shrunk) -> Bool {
 }
 
 // A library may pick its blocker at random, and only sometimes pick a wrong one. A query changes
-// nothing, so asking it again makes that failure reliable. The surest way to play comes last.
-fn ways_to_play(script: Script, fault: Fault) -> List<Script> {
-  if fault is :wrong_blocker | :missed_blocker
-      and script.steps.last() is some(last)
-      and last.request is :query(_) {
-    query_counts.map(count => Script {
-      ..script,
-      steps: script.steps + List.filled(count - 1, Step { ..last, races: false }),
-    })
-  } else {
-    [script]
-  }
+// nothing, so asking it again makes that failure reliable. The surest count comes last.
+fn times_to_ask(script: Script, fault: Fault) -> List<Int> {
+  is_by_query = fault is :wrong_blocker | :missed_blocker
+    and script.steps.last() is some(last)
+    and last.request is :query(_)
+  if is_by_query { copy query_counts[..] } else { [1] }
+}
+
+fn asking(script: Script, times: Int) -> Script {
+  if times == 1 { return script }
+  again = Step { ..script.steps[script.steps.size - 1], races: false }
+  Script { ..script, steps: script.steps + List.filled(times - 1, again) }
 }
 
 // Whether the last plays were all of this script, and `failures` of them had this fault, and the
@@ -218,7 +218,8 @@ internal fn confirm_script(script: Script, fault: Fault) -> Shrunk? {
 
   claim if succeeds and result is none { has_missed(fault) }
 
-  for candidate in ways_to_play(script, fault) {
+  for times in times_to_ask(script, fault) {
+    candidate = asking(script, times)
     trial = play_until_failures(candidate, fault, final_failures, long_patience)
     if trial is :kept_failing(failure, misses) {
       return Shrunk { failing: Failing { script: candidate, failure }, misses }
@@ -251,9 +252,10 @@ fn Shrinker.try_script(edit self, candidate: Script) -> Bool {
 fn Shrinker.keep_if_it_fails(edit self, candidate: Script, patience: Int) -> Bool {
   proved require @had_races or not candidate.has_races()
 
-  ways = ways_to_play(candidate, @fault)
+  counts = times_to_ask(candidate, @fault)
+  surest = asking(candidate, counts[counts.size - 1])
   started = Clock.monotonic()
-  match play_until_failures(ways[ways.size - 1], @fault, failures_to_keep, patience) {
+  match play_until_failures(surest, @fault, failures_to_keep, patience) {
     :kept_failing(failure, misses) => {
       Progress.kept(candidate, @fault, Clock.monotonic() - started)
       if candidate != @best { @kept.push(candidate) }

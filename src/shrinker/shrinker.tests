@@ -269,7 +269,7 @@ test "leaving steps out never makes two steps race that didn't" {
 
 test "a racing query is asked again alone" {
   script = script_of("0: unlock 0 1\n& 1: query shared 0 1")
-  expect ways_to_play(script, :wrong_blocker)[1]
+  expect asking(script, times_to_ask(script, :wrong_blocker)[1])
     == script_of("0: unlock 0 1\n& 1: query shared 0 1\n1: query shared 0 1")
 }
 
