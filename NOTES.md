@@ -80,6 +80,8 @@
 - A shrunk race keeps only the steps that it needs.
 - A script that's saved when time runs out has fewer steps than the whole one, counting any repeated
   query. It may still have steps, clients and races that it doesn't need.
+- If a failure took over 500,000 steps, time runs out 2 s early for each million more, to leave time
+  for saving.
 - If a signal or a helper that can't start stops the shrinking, the whole script stays, even with
   `--shrink-time`.
 - A shrunk script's `attempts` is 20, and 20 more for each of those misses. Only a shrunk script's

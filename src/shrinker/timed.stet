@@ -28,9 +28,12 @@ pub fn shrink_within(limit: Duration, original: Failing) -> Ending {
         and shrunk.misses == 0)
   }
 
-  var keeper = Keeper.new(original, limit)
+  time = limit - time_to_wind_up(original.failure.steps_used)
+  if time <= 0s { return :out_of_time(none) }
+
+  var keeper = Keeper.new(original, time)
   :finished(
-    tasks.limit_waits(limit, () => with Replays, Progress = edit keeper {
+    tasks.limit_waits(time, () => with Replays, Progress = edit keeper {
       shrinker.shrink(original)
     }) catch stopped {
       if Clock.monotonic() < keeper.deadline or tasks.is_canceled() { fail stopped }
@@ -38,6 +41,10 @@ pub fn shrink_within(limit: Duration, original: Failing) -> Ending {
     }
   )
 }
+
+// Copying, saving and printing a script can't be interrupted, and take about a microsecond for each
+// step. A second of that may come after the limit. The rest is far less than one play.
+fn time_to_wind_up(steps: Size) -> Duration { max(2us * steps - 1s, 0s) }
 
 spec fn was_confirmed(shrunk: Shrunk) -> Bool {
   any shrinker.confirm_script returned some(answer) { answer == shrunk }

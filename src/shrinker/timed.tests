@@ -202,3 +202,12 @@ test "a script that's no shorter once its query is repeated isn't progress" {
   lines = "0: query shared 5 90\n".repeat(4)
   expect progress_within(20s * each(0..30), lines, :wrong_blocker, library) is none
 }
+
+test "with millions of steps in use, it stops early enough to save them" {
+  sim.set_max_delay(0ms)
+  original = Failing { ..whole(1), failure: failure_of(:bad_reply, 10_000_000) }
+  with Replays = Sluggish {} {
+    expect shrink_within(each(0s, 10s), original) == :out_of_time(none)
+    expect Replays.play never called
+  }
+}
