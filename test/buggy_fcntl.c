@@ -35,6 +35,7 @@ int __wrap_fcntl(int file, int command, struct flock *range) {
   struct flock as_exclusive = *range;
   as_exclusive.l_type = F_WRLCK;
   int result = __real_fcntl(file, command, range);
+  if (has_bug("aborts-on-deadlock") && result != 0 && errno == EDEADLK) abort();
 
   // Half of the time, this names the first holder in the range, whether or not that one conflicts.
   if (has_bug("guesses") && command == F_GETLK && range->l_type != F_UNLCK && one_in(2)) {

@@ -273,6 +273,25 @@ test "silence, a bad reply and a death are reported in a race as they are outsid
     and failure.locks == Locks.new(2)
 }
 
+// Client 1 dies on its upgrade, which lets client 0's through.
+test "a grant that overtakes its blocker's death is reported as that death" {
+  var clients = greeted([
+    (1, :said(0, "ok")),
+    (2, :said(1, "ok")),
+    (10, :said(0, "ok")),
+    (11, :ended(1, false, "it aborted")),
+  ])
+  lines = """
+    0: lock shared 0 1
+    1: lock shared 0 1
+    0: upgrade 0 1 wait 100
+    1: upgrade 0 1 wait 100
+    """
+  expect play(edit clients, lines) is :failed(failure)
+    and failure.violation == Violation { fault: :helper_died, client: 1, step: 3 }
+    and failure.evidence == "it aborted"
+}
+
 test "a racing step's grant can be late, and then has the model from after the race" {
   lines =
     "0: lock exclusive 0 1\n1: lock exclusive 0 1 wait 100\n& 0: unlock 0 1\n& 2: lock shared 1 1"
