@@ -1,7 +1,8 @@
 // Plays generated scripts on fake clients. Each is a task, and its lines take random times to
 // travel.
+import sim
 import tasks
-import ../model/holdings { Lock, Mode }
+import ../model/holdings { Lock, Mode, Range }
 import ../model/locks { Client, Locks }
 import ../script/generator { Percent, Shape }
 import ../script/steps { Millis, Script, Step }
@@ -89,10 +90,22 @@ fn serve(client: Client, lag: Duration) {
     _ = tasks.sleep(lag * Random.below(10) / 10)
     reply = fake_library.answer(process_of(client), line)
     _ = tasks.sleep(lag * Random.below(10) / 10)
+    if tasks.is_canceled() { return }
     Wires.put_event(:said(client, reply))
   }
 
-  Wires.put_event(:ended(client, true, ""))
+  if not tasks.is_canceled() { Wires.put_event(:ended(client, true, "")) }
+}
+
+// The client dies `after` its start, whatever it's doing. Its locks go at once, and the news of its
+// end takes `news_time`.
+type Crash { client: Client, after: Duration, news_time: Duration }
+
+fn serve_until(crash: Crash, lag: Duration) {
+  _ = tasks.within(crash.after, () => serve(crash.client, lag))
+  Library.unlock(process_of(crash.client), Range { start: 0, end: file_size })
+  _ = tasks.sleep(crash.news_time)
+  Wires.put_event(:ended(crash.client, false, "it crashed"))
 }
 
 // Keeps the latest model, and notes whether it ever differed from the library as a step was sent.
@@ -139,7 +152,14 @@ fn has_no_conflict(model: Locks) -> Bool {
   true
 }
 
-fn play(seed: u64, races: Percent, wait: Millis, lag: Duration, stall: Duration) -> Play {
+fn play(
+  seed: u64,
+  races: Percent,
+  wait: Millis,
+  lag: Duration,
+  stall: Duration,
+  crash: Crash? = none,
+) -> Play {
   script = generator.generate(seed, Shape {
     clients: client_count,
     steps: 60,
@@ -151,7 +171,11 @@ fn play(seed: u64, races: Percent, wait: Millis, lag: Duration, stall: Duration)
   tasks.cancel_when(
     () => with Clients = FakeClients { stall } { runner.run(script, 1m) },
     () => {
-      _ = tasks.map_index(client_count, client => serve(client, lag))
+      _ = tasks.map_index(client_count, client => match crash {
+        some(its) if its.client == client => serve_until(its, lag)
+        else => serve(client, lag)
+      })
+
       _ = tasks.sleep(forever)
     },
   )
@@ -190,6 +214,28 @@ test "a correct library passes, however long the tester is held up" (seed: u64) 
 // The waits are far longer than the delays that the simulation adds to the clients.
 test "a prompt grant is never called late, wherever the tester is held up" (seed: u64) {
   expect play_watched(seed, each(0, 50), 60_000, 10ms, stall: 2m).late_grants.is_empty()
+}
+
+type AnyClient = Int where 0 <= it < client_count
+type Lifetime = Int where 1 <= it <= 100
+type NewsTime = Int where 0 <= it < 100
+
+// The script lasts longer than any of these lifetimes. The shorter wait can run out before the news
+// of the crash has come.
+test "if the library is correct, a helper's crash is the only thing that's ever blamed" (
+  seed: u64,
+  client: AnyClient,
+  lifetime: Lifetime,
+  news_time: NewsTime,
+) {
+  sim.set_max_delay(0ms)  // Or the news could take longer than is allowed for.
+  crash = Crash { client, after: 1ms * lifetime, news_time: 1ms * news_time }
+  expect play(seed, each(0, 50), each(10, 200), lag: 10ms, stall: 0s, crash).outcome
+      is :failed(failure)
+    and failure.violation.fault == :helper_died
+    and failure.violation.client == client
+    and failure.evidence == "it crashed"
+    and failure.locks == Trace.model
 }
 
 // A waiter that's wrongly granted can get in another client's way before its own reply arrives.
