@@ -33,6 +33,7 @@
    library is never blamed for who won.
 10. `run` ends no more than two seconds after `--shrink-time` is up, unless the machine holds it up,
     and leaves no helper running. The failure is still left saved, with its seed.
+11. A helper isn't blamed for taking a lock that a dead one lost, within the limit in README.md.
 
 ## Other rules
 - A reply is late once `--timeout` has passed, on top of its request's wait, and that ends the
@@ -67,6 +68,9 @@
 - A helper fails the script if it ends early, exits with another code than 0, prints a line that
   wasn't asked for, or prints one of over 4,096 bytes with its newline. Before every client is
   ready, those mean no verdict.
+- A death only takes the place of a reply that the model disagrees with, and only if the dead helper
+  was in the way of an open request, or had a wait or a racing step open. Its report has the model
+  from before the last reply.
 - `replay` shows a helper's standard error. `run` only quotes the last 2 KB, if the helper dies.
 - Scripts' seeds count up from `--seed`. A run stops at a failure, and reports the earliest seed's.
 - The whole script is saved at once, and replaced when shrinking ends. An earlier run's file is

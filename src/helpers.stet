@@ -22,6 +22,9 @@ const read_after = 20ms
 // show.
 const last_look = read_after + 30ms
 
+// A helper's locks go as it dies, and another's reply may show that this long before its end does.
+const news_time = 250ms
+
 // The lock files go in `folder`. Unless `shows_errors`, a helper's standard error is only quoted if
 // it dies.
 pub data Setup { program: cli.Setting, folder: Path, shows_errors: Bool }
@@ -108,6 +111,17 @@ Helpers is Clients {
     if tasks.is_canceled() { :canceled } else { :ok(@events.pop_front() else :quiet) }
   }
 
+  fn await_death(edit self, suspects: [Client]) -> Clients.await_death {
+    // There are two looks, since this program may be held up for all of one.
+    for _ in 0..2 {
+      if as_cleanup(() => @next_death(suspects, news_time / 2)) is some((client, how)) {
+        return :died(client, how)
+      }
+    }
+
+    :alive
+  }
+
   fn close_inputs(edit self) -> Clients.close_inputs {
     for client in 0..@outputs.size { @processes.close(client) }
     @exchange(0s)
@@ -122,6 +136,19 @@ fn Helpers.await_event(edit self, deadline: MonotonicTime) {
     time_left = max(deadline - Clock.monotonic(), 0s)
     @exchange(time_left)
     if time_left == 0s { return }
+  }
+}
+
+fn Helpers.next_death(edit self, suspects: [Client], patience: Duration) -> (Client, Text)? {
+  deadline = Clock.monotonic() + patience
+  loop {
+    while @events.pop_front() is some(event) {
+      if event is :ended(client, _, how) and suspects.has(client) { return (client, how) }
+    }
+
+    time_left = deadline - Clock.monotonic()
+    if time_left <= 0s { return none }
+    @exchange(time_left)
   }
 }
 

@@ -4,7 +4,7 @@ import sim
 import tasks
 import unix
 import server/scenarios {
-  CommandResult, main_host, read_file, run_command, start_command, wait, write_file,
+  CommandResult, HostProcess, main_host, read_file, run_command, start_command, wait, write_file,
 }
 import ./runner/fake_library { Bug, FakeLibrary, Library }
 import ./script/generator
@@ -76,6 +76,13 @@ fn helper_main(name: Str) -> u8 {
     }
     "refuses" | "refuses-slowly" | "refuses-slowly-once" | "refuses-then-hangs" =>
       refuse_unlocks(name, line.utf8_lossy())
+    "dies-holding" => if line.starts_with("lock") {
+      print("ok\n")
+      sleep_as_planned("death")
+      fail io.error("records", :denied)
+    } else {
+      print("free\n")
+    }
     "fills-its-line" => print("{"ok".pad_end(4095)}\n")
     "overfills-its-line" => print("{"ok".pad_end(4096)}\n")
     "clears-the-screen" => print("\u{1b}[2J\n")
@@ -529,6 +536,41 @@ test "a helper that answers well still fails if it ends badly, or says more" wit
     expect result.stdout.ends_with(
       "failed: {reason}\n  from client 0, after 1 step\n  {evidence}\n  model: nothing is held\n"
     )
+  })
+}
+
+// Client 0 dies that long after it has locked the byte that client 1 is told is free.
+fn start_replay_with_death(millis: Int) -> HostProcess {
+  sim.set_max_delay(0ms)
+  plan_delays("death", [millis])
+  write_file("script", "clients 2\n0: lock exclusive 0 1\n1: query shared 0 1")
+  start_command("replay script --helper dies-holding")
+}
+
+const missed_blocker = """
+  failed: no blocker was named, though another client held a conflicting lock
+    at step 2, 1: query shared 0 1
+    it said: free
+    model: 0 holds exclusive 0 1
+
+  """
+
+test "a death is reported in place of a reply that it explains, if it shows within 250 ms"
+    with scenarios {
+  run_as_written()
+  with_tool(() => {
+    death = """
+      failed: the helper ended before its input did, or didn't end cleanly
+        from client 0, after 2 steps
+        it exited with 3
+        model: 0 holds exclusive 0 1
+
+      """
+    millis = each(50, 240, 270)
+    tool = start_replay_with_death(millis)
+    expect tool.wait_for_exit(1s) == 1
+    expect tool.stdout()
+      .ends_with("  1 says free\n{if millis < 250 { death } else { missed_blocker }}")
   })
 }
 

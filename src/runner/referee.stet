@@ -126,6 +126,18 @@ pub fn Referee.open_step(self, client: Client) -> Size? {
   @calls.first_where(call => call.client == client)?.step
 }
 
+// The clients whose death could change the right reply to another's open request. Each is in the
+// way of one, or may have a lock that the model doesn't show yet.
+pub fn Referee.suspects(self) -> List<Client> {
+  List
+    .filled_by(@ids.size, at => Client(at))
+    .filter(client => @calls.any(call => if call.client == client {
+      call.may_wait() or @is_racing()
+    } else {
+      call.request.subject() is some(wanted) and @locks.is_blocker(client, call.client, wanted)
+    }))
+}
+
 // An upgrade means nothing unless the client shares the range. It may not, if it lost a race or if
 // shrinking has removed its lock.
 pub fn Referee.should_skip(self, step: Step) -> Bool {

@@ -21,6 +21,10 @@ pub port Clients {
   // so a line mustn't be missed then either, at least while no other script is being played.
   next_event(deadline: MonotonicTime, is_last_chance: Bool) within forever -> Event
 
+  // Listens for as long as a death can take to show, even after a cancel, and returns the first of
+  // the `suspects` to end. It drops every other event.
+  await_death(suspects: [Client]) within forever -> died(Client, how: Text) | alive
+
   // Like `send`, this takes effect before it returns.
   close_inputs() within forever -> done
 }
@@ -84,9 +88,9 @@ pub fn run(script: Script, timeout: Duration) -> Play {
     last Clients.next_event(deadline, _) returned :ok(:quiet) and deadline == time
   }
 
-  // If it rejects one, the script fails for that reason.
+  // If it rejects one, the script fails for that reason, unless a helper then turns out to be dead.
   claim every Referee.note_reply failed rejection {
-    succeeds and result.outcome is :failed(failure) and failure.violation == rejection
+    succeeds and result.outcome is :failed(failure) and is_blame_for(failure, rejection)
   }
 
   // Nor does it pass if a reply was late, or a helper ended early.
@@ -102,7 +106,11 @@ pub fn run(script: Script, timeout: Duration) -> Play {
     has_played(script.steps.size) and Game.await_exits returned _
   }
 
-  var game = Game { referee: Referee.new(await_greetings(script.clients, timeout), timeout) }
+  var game = Game {
+    referee: Referee.new(await_greetings(script.clients, timeout), timeout),
+    locks_before_reply: Locks.new(script.clients),
+  }
+
   {
     while game.steps_used < script.steps.size {
       invariant game.steps_used <= script.steps.size and has_played(game.steps_used)
@@ -113,13 +121,24 @@ pub fn run(script: Script, timeout: Duration) -> Play {
     game.await_all_replies()
     game.await_exits(script.clients, timeout)
   } catch Violation(violation) {
-    failure = game.failure(violation, game.referee.locks)
+    failure = game.blame(violation)
     return Play { outcome: :failed(failure), late_grants: game.late_grants }
   }
 
   Play {
     outcome: :passed(game.steps_sent, game.referee.waits, game.races),
     late_grants: game.late_grants,
+  }
+}
+
+// Whether the failure is this violation, or a death that may have caused it if there was one.
+spec fn is_blame_for(failure: Failure, violation: Violation) -> Bool {
+  if last Clients.await_death returned :died(client, _) {
+    violations.rests_on_the_model(violation.fault)
+      and failure.violation.fault == :helper_died
+      and failure.violation.client == client
+  } else {
+    failure.violation == violation
   }
 }
 
@@ -162,12 +181,23 @@ fn await_greetings(clients: Size, timeout: Duration) -> List<ProcessId> {
 
 type Game {
   referee: Referee,
+  locks_before_reply: Locks,
   // What each client has said since its latest step.
   evidence: Map<Client, Text> = Map(),
   steps_used: Size = 0,
   steps_sent: Size = 0,
   races: Size = 0,
   late_grants: Map<Size, Failure> = Map(),
+}
+
+// A reply may only be wrong because a helper has died, so this listens for that first.
+fn Game.blame(edit self, violation: Violation) -> Failure {
+  suspects = if violations.rests_on_the_model(violation.fault) { @referee.suspects() } else { [] }
+  if not suspects.is_empty() and Clients.await_death(suspects) is :died(client, how) {
+    return @failure(@note_death(client, how), @locks_before_reply)
+  }
+
+  @failure(violation, @referee.locks)
 }
 
 fn Game.failure(self, violation: Violation, locks: Locks) -> Failure {
@@ -307,7 +337,7 @@ fn Game.listen(edit self, until: MonotonicTime) -> Bool {
 
   match next_event(end, is_last_chance: if_quiet is not none) {
     :said(client, line) => @hear(client, line)
-    :ended(client, _, how) => @report_death(client, how)
+    :ended(client, _, how) => fail @note_death(client, how)
     :quiet => {
       if if_quiet is some(violation) { fail violation }
       return false
@@ -326,6 +356,7 @@ fn Game.hear(edit self, client: Client, line: Str) {
   }
 
   was_racing = @referee.is_racing()
+  @locks_before_reply = @referee.locks
   @referee.note_reply(client, reply, now)
 
   // A race has no model until it's judged, so its late grants get the one from after it.
@@ -338,9 +369,9 @@ fn Game.hear(edit self, client: Client, line: Str) {
   Trace.model_is(@referee.locks)
 }
 
-fn Game.report_death(edit self, client: Client, how: Str) {
+fn Game.note_death(edit self, client: Client, how: Str) -> Violation {
   @evidence[client] = how
-  fail Violation { fault: :helper_died, client, step: @referee.open_step(client) }
+  Violation { fault: :helper_died, client, step: @referee.open_step(client) }
 }
 
 fn Game.await_exits(edit self, clients: Size, timeout: Duration) {
@@ -354,8 +385,8 @@ fn Game.await_exits(edit self, clients: Size, timeout: Duration) {
     match next_event(deadline, is_last_chance: true) {
       :said(client, line) => @hear(client, line)
       :ended(client, true, _) => is_running[client] = false
-      :ended(client, false, how) => @report_death(client, how)
-      :quiet => @report_death(running, "it was still running {timeout} after its input ended")
+      :ended(client, false, how) => fail @note_death(client, how)
+      :quiet => fail @note_death(running, "it was still running {timeout} after its input ended")
     }
   }
 }

@@ -19,6 +19,17 @@ Canned is Clients {
     :ok(if due <= Clock.monotonic() { @events.remove(0).1 } else { :quiet })
   }
 
+  fn await_death(edit self, suspects: [Client]) -> Clients.await_death {
+    deadline = Clock.monotonic() + 100ms
+    loop {
+      match @next_event(deadline, true) {
+        :ok(:ended(client, _, how)) if suspects.has(client) => return :died(client, how)
+        :ok(:quiet) => return :alive
+        else => {}
+      }
+    }
+  }
+
   fn close_inputs(self) -> Clients.close_inputs { :done }
 }
 
@@ -290,6 +301,39 @@ test "a grant that overtakes its blocker's death is reported as that death" {
   expect play(edit clients, lines) is :failed(failure)
     and failure.violation == Violation { fault: :helper_died, client: 1, step: 3 }
     and failure.evidence == "it aborted"
+}
+
+// Client 1 waits for client 0's byte, and gets it while client 2 is taking another.
+fn failure_beside_death(dead: Client, millis: Int) -> Failure {
+  var clients = greeted([
+    (0, :said(2, "ready 12")),
+    (1, :said(0, "ok")),
+    (9, :said(1, "ok")),
+    (10, :said(2, "ok")),
+    (millis, :ended(dead, false, "it crashed")),
+  ])
+  lines = "0: lock exclusive 0 1\n1: lock shared 0 1 wait 100\n2: lock shared 1 1"
+  :failed(failure) = play(edit clients, lines, 3) else panic("it passed")
+  failure
+}
+
+test "a death that explains a reply has the model from before it" {
+  failure = failure_beside_death(0, 50)
+  expect failure.violation == Violation { fault: :helper_died, client: 0, step: none }
+  expect failure.locks.held.map(holdings => holdings.locks.size) == [1, 0, 0]
+}
+
+test "a wrong reply stands if the death comes much later, or is a bystander's" {
+  (dead, millis) = each((0, 500), (2, 11))
+  failure = failure_beside_death(dead, millis)
+  expect failure.violation == Violation { fault: :conflicting_grant, client: 1, step: 1 }
+  expect failure.evidence == "it said: ok"
+}
+
+test "a wrong reply stands if no lost lock could explain it" {
+  (reply, dead, fault) = each(("free", 1, Fault.missed_blocker), ("error", 0, :bad_reply))
+  clients = greeted([(1, :said(0, "ok")), (2, :said(1, reply)), (3, :ended(dead, false, ""))])
+  expect fault_of(clients, "0: lock exclusive 0 1\n1: query shared 0 1") == fault
 }
 
 test "a racing step's grant can be late, and then has the model from after the race" {

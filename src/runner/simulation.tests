@@ -77,6 +77,17 @@ FakeClients is Clients {
     :ok(event else :quiet)
   }
 
+  fn await_death(self, suspects: [Client]) -> Clients.await_death {
+    deadline = Clock.monotonic() + 100ms
+    loop {
+      match @next_event(deadline, true) {
+        :ok(:ended(client, _, how)) if suspects.has(client) => return :died(client, how)
+        :ok(:quiet) => return :alive
+        else => {}
+      }
+    }
+  }
+
   fn close_inputs(self) -> Clients.close_inputs {
     @maybe_stall()
     for client in 0..client_count { Wires.put_step(client, none) }

@@ -19,6 +19,15 @@ pub table Fault     | description: Str {
   helper_died       | "the helper ended before its input did, or didn't end cleanly"
 }
 
+// Whether the fault lies in who the model says holds what, so that it may be none if a helper has
+// died, and its locks have gone.
+pub table rests_on_the_model(fault: Fault) -> Bool {
+  :conflicting_grant or :false_refusal or :missed_wakeup    => true
+  :wrong_blocker or :missed_blocker or :no_order            => true
+  :early_timeout or :late_grant or :false_deadlock          => false
+  :no_reply or :bad_reply or :unasked_reply or :helper_died => false
+}
+
 // `step` is the position in the script of the client's open request, if it had one. A race with no
 // order is put down to its first step.
 pub data Violation { fault: Fault, client: Client, step: Size? }
