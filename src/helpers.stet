@@ -8,6 +8,7 @@ import streams { LineReader }
 import tasks
 import ./model/locks { Client }
 import ./runner/runner { Clients, Event, NoVerdict, Play }
+import ./runner/violations { Fault }
 import ./script/steps { Millis, Script, Step }
 
 // No reply is nearly this long. A helper that never ends its line mustn't fill the memory.
@@ -25,9 +26,23 @@ const last_look = read_after + 30ms
 // A helper's locks go as it dies, and another's reply may show that this long before its end does.
 const news_time = 250ms
 
+// Most deaths show well within this.
+const usual_news_time = 5ms
+
 // The lock files go in `folder`. Unless `shows_errors`, a helper's standard error is only quoted if
 // it dies.
-pub data Setup { program: cli.Setting, folder: Path, shows_errors: Bool }
+pub data Setup {
+  program: cli.Setting,
+  folder: Path,
+  shows_errors: Bool,
+  death_wait: Duration = news_time,
+}
+
+// For the plays that only guide the shrinking of this fault. Dozens of them fail, and if it's a
+// wrong reply, each would spend its time waiting for a death that isn't coming.
+pub fn Setup.for_trials(self, fault: Fault) -> Setup {
+  Setup { ..self, death_wait: if fault is :helper_died { news_time } else { usual_news_time } }
+}
 
 // Each call has new processes and a new file, so nothing is left over from another script.
 pub fn play(setup: Setup, script: Script, timeout: Millis) -> Play {
@@ -37,7 +52,11 @@ pub fn play(setup: Setup, script: Script, timeout: Millis) -> Play {
     file: Path = "{setup.folder}/{name}/records"
     io.save(file, "", durable: false)
 
-    var helpers = Helpers { processes: Children<Client>.new(max_line_bytes) }
+    var helpers = Helpers {
+      processes: Children<Client>.new(max_line_bytes),
+      death_wait: setup.death_wait,
+    }
+
     played = {
       for client in 0..script.clients { helpers.start(client, setup, file) }
       with Clients = edit helpers { runner.run(script, Duration.from_ms(timeout)) }
@@ -61,6 +80,7 @@ pub fn describe_problem(problem: NoVerdict, program: cli.Setting) -> Text {
 
 type Helpers {
   processes: Children<Client>,
+  death_wait: Duration,
   outputs: List<LineReader> = [],
   errors: List<List<u8>> = [],
   events: Deque<Event> = Deque(),
@@ -114,7 +134,7 @@ Helpers is Clients {
   fn await_death(edit self, suspects: [Client]) -> Clients.await_death {
     // There are two looks, since this program may be held up for all of one.
     for _ in 0..2 {
-      if as_cleanup(() => @next_death(suspects, news_time / 2)) is some((client, how)) {
+      if as_cleanup(() => @next_death(suspects, @death_wait / 2)) is some((client, how)) {
         return :died(client, how)
       }
     }

@@ -902,6 +902,39 @@ test "a bug that needs a race shrinks to one, which fails again"
   })
 }
 
+test "shrinking a wrong reply doesn't wait for a death in every play"
+    with Library = FakeLibrary { bug: :ignores_readers }, scenarios {
+  run_as_written()
+  with_tool(() => {
+    sim.set_max_delay(0ms)
+    start = Clock.monotonic()
+    result = run_command("{small_run} --seed 1 --races 0 --wait 1")
+    expect result.stdout.contains("\nshrunk to ") and Clock.monotonic() - start < 2s
+  })
+}
+
+// Seed 33 locks a byte and asks about it. The holder dies 100 ms later, in each play or from the
+// second on.
+test "a death that's slow to show is shrunk as a death, and never saved as a wrong reply"
+    with scenarios {
+  run_as_written()
+  with_tool(() => {
+    dies_at_first = each(true, false)
+    plan_delays("death", [if dies_at_first { 100 } else { 9000 }] + List.filled(999, 100))
+    options = "--seed 33 --scripts 1 --clients 2 --steps 2 --bytes 1 --races 0"
+    result = run_command("run --helper dies-holding {options}")
+    expect result.stdout.contains(
+      if dies_at_first {
+        "it exited with 3"
+      } else {
+        "and shrinking\nnot shrunk, because it fails that way too seldom\n"
+      }
+    )
+
+    expect result.stdout.contains("It failed 5 times in 5 plays") == dies_at_first
+  })
+}
+
 test "a script that was saved for a bug that shows by chance fails every replay"
     with Library = FakeLibrary { bug: :guesses_the_blocker }, scenarios {
   run_as_written()

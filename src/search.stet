@@ -81,8 +81,8 @@ fn Search.finish_attempt(self, first: Ran<Play>, script: Script) -> Ran<Outcome>
   }
 }
 
-fn Search.attempt(self, script: Script) -> Ran<Outcome> {
-  @catch_problems(() => with Trace = NoTrace {} { attempts.make(@setup, script, @timeout) })
+fn Search.attempt(self, setup: Setup, script: Script) -> Ran<Outcome> {
+  @catch_problems(() => with Trace = NoTrace {} { attempts.make(setup, script, @timeout) })
 }
 
 fn Search.catch_problems<T>(self, work: fn() -> T fails io.Error | NoVerdict) -> Ran<T> {
@@ -138,7 +138,8 @@ pub fn Search.save_and_shrink(self, found: Found, folder: Path) {
   file: Path = "{folder}/{name}"
   say("saved in {file.display()}, and shrinking")
 
-  ending: timed.Ending = with Replays = Replayer { search: self } {
+  trial_setup = @setup.for_trials(failing.failure.violation.fault)
+  ending: timed.Ending = with Replays = Replayer { search: self, trial_setup } {
     match @shrink_time {
       some(limit) => timed.shrink_within(limit, failing)
       none => :finished(shrinker.shrink(failing))
@@ -158,10 +159,10 @@ pub fn Search.save_and_shrink(self, found: Found, folder: Path) {
   say("shrunk to {size.with_noun("step", "steps")} in {file.display()}{caveat}:\n\n{text}")
 }
 
-type Replayer { search: Search }
+type Replayer { search: Search, trial_setup: Setup }
 
 Replayer is Replays {
-  fn play(self, script: Script) -> Replays.play {
+  fn play(self, script: Script, is_reported: Bool) -> Replays.play {
     // The outcome is that of this very script, on real helpers, with the timeout that's saved.
     claim if result is :ran(outcome) {
       last attempts.make(_, played, timeout) returned real
@@ -170,7 +171,8 @@ Replayer is Replays {
         and real == outcome
     }
 
-    match @search.attempt(script) {
+    setup = if is_reported { @search.setup } else { @trial_setup }
+    match @search.attempt(setup, script) {
       :ran(outcome) => :ran(outcome)
       :no_verdict(why) => :no_verdict(why)
     }

@@ -24,7 +24,8 @@ const long_patience = 100
 const query_counts = [1, 2, 4, 8, 16, 32]
 
 pub port Replays {
-  play(script: Script) within forever -> ran(Outcome) | no_verdict(why: Text)
+  // If `is_reported`, a failure may be the one that's saved. Any other only guides the search.
+  play(script: Script, is_reported: Bool) within forever -> ran(Outcome) | no_verdict(why: Text)
 }
 
 // Is told of each script that the search goes on from, and how long its `failures_to_keep` took.
@@ -77,8 +78,9 @@ pub fn shrink(original: Failing) -> Shrunk? {
 spec fn was_just_confirmed(shrunk: Shrunk) -> Bool {
   Failing { script, failure } = shrunk.failing
   ends_in_plays(Replays.play.calls, 5, shrunk.misses, script, failure.violation.fault)
-    and last Replays.play returned :ran(:failed(latest))
+    and last Replays.play(_, is_reported) returned :ran(:failed(latest))
     and latest == failure
+    and is_reported
 }
 
 // A library may pick its blocker at random, and only sometimes pick a wrong one. A query changes
@@ -116,7 +118,7 @@ spec fn has_fault(play: CallOf<Replays.play>, fault: Fault) -> Bool {
 }
 
 spec fn has_missed(fault: Fault) -> Bool {
-  any Replays.play(_) returned :ran(outcome) {
+  any Replays.play(_, _) returned :ran(outcome) {
     not (outcome is :failed(failure) and failure.violation.fault == fault)
   }
 }
@@ -160,7 +162,7 @@ fn Shrinker.shrink_without_races(self) -> Shrunk? {
 
   for order in 0..simpler.order_count(used) {
     script = simpler.without_races(used, order)
-    :failed(failure) = replay(script) else continue
+    :failed(failure) = replay(script, is_reported: false) else continue
     started = Clock.monotonic()
     trial = play_until_failures(script, failure.violation.fault, failures_to_keep, patience: 1)
     if trial is :kept_failing(_, _) {
@@ -220,7 +222,7 @@ internal fn confirm_script(script: Script, fault: Fault) -> Shrunk? {
 
   for times in times_to_ask(script, fault) {
     candidate = asking(script, times)
-    trial = play_until_failures(candidate, fault, final_failures, long_patience)
+    trial = play_until_failures(candidate, fault, final_failures, long_patience, is_answer: true)
     if trial is :kept_failing(failure, misses) {
       return Shrunk { failing: Failing { script: candidate, failure }, misses }
     }
@@ -312,14 +314,21 @@ type Trial = kept_failing(last: Failure, misses: Size) | stopped_failing | never
 
 // Plays the script until it has had this fault that many times, or has missed it in `patience`
 // plays running.
-fn play_until_failures(script: Script, fault: Fault, times: Int, patience: Int) -> Trial {
+fn play_until_failures(
+  script: Script,
+  fault: Fault,
+  times: Int,
+  patience: Int,
+  is_answer: Bool = false,
+) -> Trial {
   require times >= 1
   claim if succeeds and result is :kept_failing(_, misses) {
     ends_in_plays(Replays.play.calls, times, misses, script, fault)
   }
 
   claim if succeeds and result is :kept_failing(latest, _) {
-    last Replays.play returned :ran(:failed(failure))
+    last Replays.play(_, is_reported) returned :ran(:failed(failure))
+      and is_reported == is_answer
       and failure == latest
       and failure.violation.fault == fault
   }
@@ -330,7 +339,8 @@ fn play_until_failures(script: Script, fault: Fault, times: Int, patience: Int) 
   loop {
     invariant ends_in_plays(Replays.play.calls, failures, misses, script, fault)
 
-    if replay(script) is :failed(failure) and failure.violation.fault == fault {
+    is_reported = is_answer and failures == times - 1
+    if replay(script, is_reported) is :failed(failure) and failure.violation.fault == fault {
       failures += 1
       misses_running = 0
       if failures == times { return :kept_failing(failure, misses) }
@@ -344,8 +354,8 @@ fn play_until_failures(script: Script, fault: Fault, times: Int, patience: Int) 
   }
 }
 
-fn replay(script: Script) -> Outcome {
-  match Replays.play(script) {
+fn replay(script: Script, is_reported: Bool) -> Outcome {
+  match Replays.play(script, is_reported) {
     :ran(outcome) => outcome
     :no_verdict(why) => fail Stopped { why }
     :timed_out | :canceled | :malformed => fail Stopped { why: "interrupted" }

@@ -49,7 +49,7 @@ fn races_after_unlock(script: Script) -> Bool {
 }
 
 Judge is Replays {
-  fn play(edit self, script: Script) -> Replays.play {
+  fn play(edit self, script: Script, _is_reported: Bool) -> Replays.play {
     key = "{script}"
     @plays.increment(key)
     plays = @plays.get(key) else panic("it was just counted")
@@ -136,7 +136,7 @@ test "the answer has to fail five more times after the three that got it kept" {
 type Guesser { rng: random.Rng, odds: Int, fault: Fault }
 
 Guesser is Replays {
-  fn play(edit self, script: Script) -> Replays.play {
+  fn play(edit self, script: Script, _is_reported: Bool) -> Replays.play {
     for at, step in script.steps {
       is_contested = script.steps[..at].any(
         other => other.client != step.client
@@ -200,7 +200,7 @@ fn risky_steps(script: Script) -> List<Size> {
 }
 
 Gambler is Replays {
-  fn play(edit self, script: Script) -> Replays.play {
+  fn play(edit self, script: Script, _is_reported: Bool) -> Replays.play {
     for at in risky_steps(script) {
       if (@only is none or @only == script.steps[at].request) and @rng.below(@odds) == 0 {
         return :ran(:failed(Failure { ..failure_of(@fault, script), steps_used: at + 1 }))
@@ -306,7 +306,7 @@ test "every order of a race is among those that are tried" {
 type Backwards { rng: random.Rng, odds: Int, race_odds: Int }
 
 Backwards is Replays {
-  fn play(edit self, script: Script) -> Replays.play {
+  fn play(edit self, script: Script, _is_reported: Bool) -> Replays.play {
     var has_locked = false, has_unlocked = false, used = 0
     while used < script.steps.size {
       var turn = copy script.turn_at(used)
@@ -362,7 +362,7 @@ test "a bug that always shows without races loses all of them" {
 type Particular {}
 
 Particular is Replays {
-  fn play(self, script: Script) -> Replays.play {
+  fn play(self, script: Script, _is_reported: Bool) -> Replays.play {
     :ran(match kinds_in(script).join(" ")[..] {
       "lock & unlock query & upgrade" | "lock unlock query & upgrade" =>
         :failed(failure_of(:no_order, script))

@@ -107,24 +107,27 @@ Keeper is Progress {
 }
 
 Keeper is Replays {
-  fn play(edit self, script: Script) -> Replays.play {
+  fn play(edit self, script: Script, is_reported: Bool) -> Replays.play {
     // The outcome is that of this very script.
     claim if result is :ran(outcome) {
-      last Replays.play(played) returned :ran(real) and played == script and real == outcome
+      last Replays.play(played, was_reported) returned :ran(real)
+        and played == script
+        and was_reported == is_reported
+        and real == outcome
     }
 
     if @due is some(due) {
       // A play that hangs mustn't cost the progress so far. So it's ended, and made again later.
       time_left = due - Clock.monotonic()
       if time_left > 0s {
-        answer = tasks.limit_waits(time_left, () => Replays.play(script))
+        answer = tasks.limit_waits(time_left, () => Replays.play(script, is_reported))
         if answer is :ran(_) or Clock.monotonic() < due { return answer }
       }
 
       @confirm() catch stopped { return :no_verdict(stopped.why) }
     }
 
-    Replays.play(script)
+    Replays.play(script, is_reported)
   }
 }
 

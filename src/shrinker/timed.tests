@@ -39,7 +39,7 @@ fn risky_steps(script: Script) -> List<Size> {
 }
 
 Sluggish is Replays {
-  fn play(edit self, script: Script) -> Replays.play {
+  fn play(edit self, script: Script, _is_reported: Bool) -> Replays.play {
     size = script.steps.size
     hangs = size < @hangs_below or @good_plays == @plays.values().sum()
     if hangs { return after(forever, :passed(0, Waits {}, 0)) }
@@ -159,7 +159,7 @@ test "a script that was put off is confirmed in place of a later one that failed
 type Ticking { fault: Fault, least_steps: Size, miss_every: Int? = none, plays: Int = 0 }
 
 Ticking is Replays {
-  fn play(edit self, script: Script) -> Replays.play {
+  fn play(edit self, script: Script, _is_reported: Bool) -> Replays.play {
     @plays += 1
     if script.steps.size < @least_steps or (@miss_every is some(count) and @plays % count == 0) {
       return after(1s, :passed(0, Waits {}, 0))
