@@ -1,10 +1,12 @@
 // These tests run the real main on a simulated machine, whose helper processes call a fake library.
 import io
 import sim
+import sockets
 import tasks
 import unix
 import server/scenarios {
-  CommandResult, HostProcess, main_host, read_file, run_command, start_command, wait, write_file,
+  CommandResult, HostProcess, main_host, process_with_pid, read_file, run_command, start_command,
+  wait, write_file,
 }
 import ./runner/fake_library { Bug, FakeLibrary, Library }
 import ./script/generator
@@ -76,6 +78,10 @@ fn helper_main(name: Str) -> u8 {
     }
     "refuses" | "refuses-slowly" | "refuses-slowly-once" | "refuses-then-hangs" =>
       refuse_unlocks(name, line.utf8_lossy())
+    "dies-slowly" => {
+      sleep_as_planned("death")
+      fail io.error("records", :denied)
+    }
     "dies-holding" => if line.starts_with("lock") {
       print("ok\n")
       sleep_as_planned("death")
@@ -108,8 +114,25 @@ fn helper_main(name: Str) -> u8 {
   0
 }
 
+// The helpers "NAME-in-job" are like NAME, and can be signaled by `signal_helpers`. So can
+// "graceful", which is a good one that then exits with 0.
+fn program_main(name: Str) -> u8 {
+  if not (name.ends_with("-in-job") or name == "graceful") { return helper_main(name) }
+  io.append_lines("/tmp/pids", "{unix.Process.pid()}\n") catch _ { return 4 }
+  if name != "graceful" { return helper_main(name.trim_suffix("-in-job")) }
+  _ = sockets.until_signal([:int, :term, :hup], 5s, () => helper_main(name))
+  0
+}
+
+fn signal_helpers(signal: unix.SignalKind) {
+  for pid in (read_file("/tmp/pids") else "").lines().filter_map(line => line.to_int()) {
+    helper = process_with_pid(pid)
+    if helper.exit_code() is none { helper.signal(signal) }
+  }
+}
+
 fn with_tool(scene: fn()) {
-  scenarios.run(main, autostart: false, other_programs: name => helper_main(name), scene)
+  scenarios.run(main, autostart: false, other_programs: name => program_main(name), scene)
 }
 
 with Library = FakeLibrary {}
@@ -1022,6 +1045,57 @@ test "whenever a signal comes, a failure that's been reported is saved, and no l
     expect (saved is not none) == tool.stdout().contains("seed 5 failed")
     expect main_host()
       .edit_disk(disk => disk.files.all((path, _) => not path.ends_with("/records")))
+  })
+}
+
+type StopSignal = int | term | hup
+type Delay = Int where 0 <= it < 250
+
+// Signals every helper, and the tester that many milliseconds later, which has to end it quietly.
+fn stop_job(tool: HostProcess, stop: StopSignal, gap: Delay) {
+  signal: unix.SignalKind = match stop {
+    :int => :int
+    :term => :term
+    :hup => :hup
+  }
+
+  signal_helpers(signal)
+  wait(1ms * gap)
+  tool.signal(signal)
+  expect tool.wait_for_exit(1s) == Int(signal.exit_code()) and tool.stderr() == ""
+}
+
+test "whenever and however a job is stopped, a correct library isn't blamed" (
+  signal: StopSignal,
+  moment: Delay,
+  gap: Delay,
+) with scenarios {
+  run_as_written()
+  with_tool(() => {
+    sim.set_max_delay(0ms)
+    write_file("script", "clients 2\n0: lock exclusive 0 1\n1: lock shared 0 1 wait 9000")
+    command = each("run --seed 1 --clients 3 --steps 30 --bytes 8 --jobs 2", "replay script")
+    tool = start_command("{command} --helper {each("good-in-job", "graceful")}")
+    wait(1ms * moment)
+    stop_job(tool, signal, gap)
+    expect not tool.stdout().contains("failed") and read_file("failures/seed-1.txt") is none
+  })
+}
+
+// The helper crashes at once in each play, up to the one in which the job is stopped.
+test "whichever play of a shrink is stopped, that isn't a failing play" with scenarios {
+  run_as_written()
+  with_tool(() => {
+    sim.set_max_delay(0ms)
+    plan_delays("death", List.filled(each(1..30), 0) + [4000] + List.filled(99, 0))
+    tool =
+      start_command("run --helper dies-slowly-in-job --seed 2 --scripts 1 --clients 1 --steps 1")
+    if tool.wait_for_exit(2s) is none {
+      stop_job(tool, :term, 200)
+      expect tool.stdout().ends_with(", and shrinking\n")
+    }
+
+    expect saved_text("failures/seed-2.txt").contains("#   it exited with 3")
   })
 }
 
