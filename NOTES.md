@@ -34,6 +34,8 @@
 10. `run` ends no more than two seconds after `--shrink-time` is up, unless the machine holds it up,
     and leaves no helper running. The failure is still left saved, with its seed.
 11. A helper isn't blamed for taking a lock that a dead one lost, within the limit in README.md.
+12. Stopping the job doesn't make a failure, within the limit in README.md, or lose one that's
+    already been found.
 
 ## Other rules
 - A reply is late once `--timeout` has passed, on top of its request's wait, and that ends the

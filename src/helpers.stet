@@ -6,6 +6,7 @@ import file_changes
 import io
 import streams { LineReader }
 import tasks
+import unix
 import ./model/locks { Client }
 import ./runner/runner { Clients, Event, NoVerdict, Play }
 import ./runner/violations { Fault }
@@ -23,7 +24,8 @@ const read_after = 20ms
 // show.
 const last_look = read_after + 30ms
 
-// A helper's locks go as it dies, and another's reply may show that this long before its end does.
+// News may come this long after its effects. Another's reply can show that a helper's locks have
+// gone before its end is heard, and a job's helpers can end before this program gets its signal.
 const news_time = 250ms
 
 // Most deaths show well within this.
@@ -35,13 +37,15 @@ pub data Setup {
   program: cli.Setting,
   folder: Path,
   shows_errors: Bool,
+  is_trial: Bool = false,
   death_wait: Duration = news_time,
 }
 
-// For the plays that only guide the shrinking of this fault. Dozens of them fail, and if it's a
-// wrong reply, each would spend its time waiting for a death that isn't coming.
+// For the plays that only guide the shrinking of this fault. Dozens of them fail, and each would
+// spend its time waiting for news that isn't coming.
 pub fn Setup.for_trials(self, fault: Fault) -> Setup {
-  Setup { ..self, death_wait: if fault is :helper_died { news_time } else { usual_news_time } }
+  death_wait = if fault is :helper_died { news_time } else { usual_news_time }
+  Setup { ..self, is_trial: true, death_wait }
 }
 
 // Each call has new processes and a new file, so nothing is left over from another script.
@@ -62,13 +66,38 @@ pub fn play(setup: Setup, script: Script, timeout: Millis) -> Play {
       with Clients = edit helpers { runner.run(script, Duration.from_ms(timeout)) }
     } catch problem {
       helpers.processes.stop_all()
+      if problem is :not_ready(_, _) { await_stop() }
       fail problem
     }
 
     // Dropping them would kill them too, but wouldn't wait until they had gone.
     helpers.processes.stop_all()
+    if played.outcome is :failed(failure)
+        and failure.violation.fault is :helper_died
+        and helpers.endings.get(failure.violation.client) is some(status)
+        and may_be_from_a_stop(status, setup.is_trial) {
+      await_stop()
+    }
+
     played
   })
+}
+
+// Whether a helper may have ended this way because the whole job is being stopped. It or its
+// wrapper can catch the signal, and then exit or be killed. A trial doesn't allow for that, since a
+// bug that makes it exit is far likelier, and the play whose failure is saved will.
+fn may_be_from_a_stop(status: exec.ExitStatus, is_trial: Bool) -> Bool {
+  :killed(number) = status else return not is_trial
+  match unix.SignalKind.of_number(number) {
+    some(:int | :term | :hup) => true
+    some(:kill) => not is_trial
+    else => false
+  }
+}
+
+// Fails if this program is being stopped, or is about to be.
+fn await_stop() {
+  if tasks.sleep(news_time) is not :woke { fail NoVerdict.interrupted }
 }
 
 pub fn describe_problem(problem: NoVerdict, program: cli.Setting) -> Text {
@@ -83,6 +112,7 @@ type Helpers {
   death_wait: Duration,
   outputs: List<LineReader> = [],
   errors: List<List<u8>> = [],
+  endings: Map<Client, exec.ExitStatus> = Map(),
   events: Deque<Event> = Deque(),
 }
 
@@ -188,6 +218,7 @@ fn Helpers.translate(edit self, take news: children.Event<Client>) {
     }
     :writable(_) => {}
     :exited(client, result) => {
+      @endings[client] = result.status
       @split_lines(client, [], true)
       errors = @errors[client].utf8_lossy()
       quote = if errors.is_blank() { "" } else { ", after writing: {errors.trim()}" }

@@ -78,6 +78,10 @@ fn helper_main(name: Str) -> u8 {
     }
     "refuses" | "refuses-slowly" | "refuses-slowly-once" | "refuses-then-hangs" =>
       refuse_unlocks(name, line.utf8_lossy())
+    "crashes-hard" => {
+      Signals.exit_with_signal(:abrt)
+      tasks.quit(1)
+    }
     "dies-slowly" => {
       sleep_as_planned("death")
       fail io.error("records", :denied)
@@ -98,7 +102,7 @@ fn helper_main(name: Str) -> u8 {
     }
     else => print("{fake_library.answer(process, line.utf8_lossy())}\n")
   }) catch e {
-    return io.report(3, "{e}")
+    return if tasks.is_canceled() { 0 } else { io.report(3, "{e}") }
   }
 
   match name {
@@ -1079,6 +1083,44 @@ test "whenever and however a job is stopped, a correct library isn't blamed" (
     wait(1ms * moment)
     stop_job(tool, signal, gap)
     expect not tool.stdout().contains("failed") and read_file("failures/seed-1.txt") is none
+  })
+}
+
+test "a failure that no stop could have made is saved, however soon the stop comes" with scenarios {
+  run_as_written()
+  with_tool(() => {
+    sim.set_max_delay(0ms)
+    (helper, evidence) = each(("refuses", "it said: busy"), ("crashes-hard", "killed by signal 6"))
+    tool = start_command("run --helper {helper}-in-job {six_steps}")
+    wait(20ms)
+    stop_job(tool, :term, 0)
+    expect saved_text("failures/seed-2.txt").contains(evidence)
+  })
+}
+
+test "a signal doesn't lose a wrong reply that's waiting for news of a death" with scenarios {
+  run_as_written()
+  with_tool(() => {
+    tool = start_replay_with_death(9000)
+    wait(100ms)
+    expect tool.stdout().ends_with("1 says free\n")
+    tool.signal(:term)
+    expect tool.wait_for_exit(1s) == 143 and tool.stdout().ends_with(missed_blocker)
+  })
+}
+
+test "a helper that's killed fails its script, unless the tester is signaled within 250 ms"
+    with scenarios {
+  run_as_written()
+  with_tool(() => {
+    sim.set_max_delay(0ms)
+    tool = start_command("run --helper hangs-in-job {six_steps}")
+    wait(1s)
+    signal_helpers(:term)
+    wait(270ms)
+    tool.signal(:term)
+    expect tool.wait_for_exit(1s) == 143
+    expect saved_text("failures/seed-2.txt").contains("it was killed by signal 15")
   })
 }
 
