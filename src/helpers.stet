@@ -8,8 +8,8 @@ import streams { LineReader }
 import tasks
 import unix
 import ./model/locks { Client }
-import ./runner/runner { Clients, Event, NoVerdict, Play }
-import ./runner/violations { Fault }
+import ./runner/runner { Clients, Event, Failure, NoVerdict, Play }
+import ./runner/violations { Fault, Violation }
 import ./script/steps { Millis, Script, Step }
 
 // No reply is nearly this long. A helper that never ends its line mustn't fill the memory.
@@ -72,10 +72,7 @@ pub fn play(setup: Setup, script: Script, timeout: Millis) -> Play {
 
     // Dropping them would kill them too, but wouldn't wait until they had gone.
     helpers.processes.stop_all()
-    if played.outcome is :failed(failure)
-        and failure.violation.fault is :helper_died
-        and helpers.endings.get(failure.violation.client) is some(status)
-        and may_be_from_a_stop(status, setup.is_trial) {
+    if played.outcome is :failed(failure) and helpers.may_be_from_a_stop(failure, setup.is_trial) {
       await_stop()
     }
 
@@ -83,15 +80,19 @@ pub fn play(setup: Setup, script: Script, timeout: Millis) -> Play {
   })
 }
 
-// Whether a helper may have ended this way because the whole job is being stopped. It or its
-// wrapper can catch the signal, and then exit or be killed. A trial doesn't allow for that, since a
-// bug that makes it exit is far likelier, and the play whose failure is saved will.
-fn may_be_from_a_stop(status: exec.ExitStatus, is_trial: Bool) -> Bool {
-  :killed(number) = status else return not is_trial
-  match unix.SignalKind.of_number(number) {
-    some(:int | :term | :hup) => true
-    some(:kill) => not is_trial
-    else => false
+// Whether the failure may only mean that the whole job is being stopped. A trial allows for nothing
+// but a death by the signal itself, since the play whose failure is saved allows for the rest.
+fn Helpers.may_be_from_a_stop(self, failure: Failure, is_trial: Bool) -> Bool {
+  Violation { fault, client, .. } = failure.violation
+  ending = if fault is :helper_died { copy @endings.get(client) } else { none }
+  match ending {
+    some(:killed(number)) => match unix.SignalKind.of_number(number) {
+      some(:int | :term | :hup) => true
+      some(:kill) => not is_trial
+      else => false
+    }
+    // A helper may catch the signal and exit, or find that it has broken into the library's call.
+    else => not is_trial and (ending is not none or fault is :early_timeout or failure.is_garbled)
   }
 }
 

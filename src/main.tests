@@ -119,12 +119,13 @@ fn helper_main(name: Str) -> u8 {
 }
 
 // The helpers "NAME-in-job" are like NAME, and can be signaled by `signal_helpers`. So can
-// "graceful", which is a good one that then exits with 0.
+// "graceful" and "graceful-LINE", which are good ones that then say any LINE, and exit with 0.
 fn program_main(name: Str) -> u8 {
-  if not (name.ends_with("-in-job") or name == "graceful") { return helper_main(name) }
+  if not (name.ends_with("-in-job") or name.starts_with("graceful")) { return helper_main(name) }
   io.append_lines("/tmp/pids", "{unix.Process.pid()}\n") catch _ { return 4 }
-  if name != "graceful" { return helper_main(name.trim_suffix("-in-job")) }
-  _ = sockets.until_signal([:int, :term, :hup], 5s, () => helper_main(name))
+  if name.strip_suffix("-in-job") is some(plain) { return helper_main(plain) }
+  (_, received) = sockets.until_signal([:int, :term, :hup], 5s, () => helper_main(name))
+  if received is not none and name.strip_prefix("graceful-") is some(line) { print("{line}\n") }
   0
 }
 
@@ -1079,10 +1080,26 @@ test "whenever and however a job is stopped, a correct library isn't blamed" (
     sim.set_max_delay(0ms)
     write_file("script", "clients 2\n0: lock exclusive 0 1\n1: lock shared 0 1 wait 9000")
     command = each("run --seed 1 --clients 3 --steps 30 --bytes 8 --jobs 2", "replay script")
-    tool = start_command("{command} --helper {each("good-in-job", "graceful")}")
+    tool = start_command("{command} --helper {each("good-in-job", "graceful", "graceful-error")}")
     wait(1ms * moment)
     stop_job(tool, signal, gap)
     expect not tool.stdout().contains("failed") and read_file("failures/seed-1.txt") is none
+  })
+}
+
+// A signal breaks into a blocked call, which a helper may take for the end of its wait.
+test "a wait that's cut short by a stop isn't blamed" with scenarios {
+  run_as_written()
+  with_tool(() => {
+    sim.set_max_delay(0ms)
+    write_file("script", "clients 1\n0: lock shared 0 1 wait 9000")
+    plan_delays("lock shared 0 1 wait 9000", [500])
+    write_file("/tmp/reply to lock shared 0 1 wait 9000", each("timeout", "error Interrupted"))
+    tool = start_command("replay script --helper sleeps-in-job")
+    wait(520ms)
+    expect tool.stdout().contains("0 says")
+    stop_job(tool, :term, 200)
+    expect not tool.stdout().contains("failed")
   })
 }
 

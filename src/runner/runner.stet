@@ -49,13 +49,15 @@ pub NoTrace is Trace {
 }
 
 // `evidence` is what the client said, or how it ended. The script's first `steps_used` steps led
-// here. If no order explains a race, `racers` has each of its steps that was sent.
+// here. If no order explains a race, `racers` has each of its steps that was sent. `is_garbled`
+// says that the client's line wasn't a reply at all.
 pub data Failure {
   violation: Violation,
   evidence: Text?,
   locks: Locks,
   steps_used: Size,
   racers: List<Racer> = [],
+  is_garbled: Bool = false,
 }
 
 pub data Racer { step: Size, evidence: Text? }
@@ -184,6 +186,7 @@ type Game {
   locks_before_reply: Locks,
   // What each client has said since its latest step.
   evidence: Map<Client, Text> = Map(),
+  is_last_line_garbled: Bool = false,
   steps_used: Size = 0,
   steps_sent: Size = 0,
   races: Size = 0,
@@ -211,7 +214,14 @@ fn Game.failure(self, violation: Violation, locks: Locks) -> Failure {
     []
   }
 
-  Failure { violation, evidence, locks, steps_used: @steps_used, racers }
+  Failure {
+    violation,
+    evidence,
+    locks,
+    steps_used: @steps_used,
+    racers,
+    is_garbled: @is_last_line_garbled,
+  }
 }
 
 fn Game.play(edit self, turn: [Step]) {
@@ -351,6 +361,7 @@ fn Game.hear(edit self, client: Client, line: Str) {
   Trace.heard(client, line)
   @evidence[client] = "it said: {line}"
   (reply, now) = (replies.parse_reply(line), Clock.monotonic())
+  @is_last_line_garbled = reply is none
   if reply == :ok and @referee.late_grant(client, now) is some((step, locks)) {
     @late_grants[step] = @failure(Violation { fault: :late_grant, client, step }, locks)
   }
