@@ -6,8 +6,9 @@ folder src/runner trusted
 folder src/shrinker trusted
 
 limits src/main.stet
-  may read args
-  may edit $TMPDIR, /tmp, $--dir, $--out, failures
+  // It only edits $TMPDIR or /tmp, --dir, --out and failures. But any of those may be a link inside
+  // another, and a link can't lead out of a place that's listed.
+  may edit anything
   // Only --helper is run, but a narrower line refuses a helper that was built in /tmp or in --dir.
   may run anything
   only src/helpers may use programs
