@@ -73,6 +73,8 @@
 - A death only takes the place of a reply that the model disagrees with, and only if the dead helper
   was in the way of an open request, or had a wait or a racing step open. Its report has the model
   from before the last reply.
+- A helper that exits before its input has ended takes just its process group with it. Each helper
+  has a session of its own, so it can't use the terminal.
 - `replay` shows a helper's standard error. `run` only quotes the last 2 KB, if the helper dies.
 - Scripts' seeds count up from `--seed`. A run stops at a failure, and reports the earliest seed's.
 - The whole script is saved at once, and replaced when shrinking ends. An earlier run's file is

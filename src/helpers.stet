@@ -1,7 +1,7 @@
 // Runs a script on real helper processes, one for each client.
 import children { Children }
 import cli
-import exec
+import exec { Exec }
 import file_changes
 import io
 import streams { LineReader }
@@ -65,13 +65,12 @@ pub fn play(setup: Setup, script: Script, timeout: Millis) -> Play {
       for client in 0..script.clients { helpers.start(client, setup, file) }
       with Clients = edit helpers { runner.run(script, Duration.from_ms(timeout)) }
     } catch problem {
-      helpers.processes.stop_all()
+      helpers.stop()
       if problem is :not_ready(_, _) { await_stop() }
       fail problem
     }
 
-    // Dropping them would kill them too, but wouldn't wait until they had gone.
-    helpers.processes.stop_all()
+    helpers.stop()
     if played.outcome is :failed(failure) and helpers.may_be_from_a_stop(failure, setup.is_trial) {
       await_stop()
     }
@@ -113,6 +112,8 @@ type Helpers {
   death_wait: Duration,
   outputs: List<LineReader> = [],
   errors: List<List<u8>> = [],
+  // The process group of each helper that's running, until its input is closed.
+  groups: Map<Client, Int> = Map(),
   endings: Map<Client, exec.ExitStatus> = Map(),
   events: Deque<Event> = Deque(),
 }
@@ -122,14 +123,14 @@ fn Helpers.start(edit self, client: Client, setup: Setup, file: Path) {
     input: :pipe,
     output: :pipe,
     error: if setup.shows_errors { :inherit } else { :pipe },
-    group: :new_group,
+    group: :tree_until_exit,
     input_permit: exec.any_input(),
   }
 
   program = setup.program.setting()
   started = exec.start("{program} {exec.any_argument(file)}", options)
   match started {
-    :started(_) => {}
+    :started(child) => @groups[client] = Exec.pid(child)
     :not_runnable => fail NoVerdict.not_ready(client, "it isn't a program")
     :failed(cause) => fail NoVerdict.not_ready(client, "{cause}")
   }
@@ -138,6 +139,20 @@ fn Helpers.start(edit self, client: Client, setup: Setup, file: Path) {
   if not @processes.add(client, started, stop: stop) { panic("each client is started once") }
   @outputs.push(LineReader.new_fail_fast(max_line_bytes))
   @errors.push([])
+}
+
+// Dropping the helpers would kill them too, but wouldn't wait until they had gone.
+fn Helpers.stop(edit self) {
+  // One may have just exited, unheard.
+  for client in @groups.keys() { @kill_group(client) }
+  @processes.stop_all()
+}
+
+// All that's under a helper goes if it's killed, but nothing does if it exits. So this is for one
+// that exits before its input has ended.
+fn Helpers.kill_group(edit self, client: Client) {
+  // The group may be empty by now.
+  if @groups.swap_remove(client) is some(group) { _ = ProcessControl.signal_group(group, :kill) }
 }
 
 Helpers is Clients {
@@ -175,6 +190,7 @@ Helpers is Clients {
 
   fn close_inputs(edit self) -> Clients.close_inputs {
     for client in 0..@outputs.size { @processes.close(client) }
+    @groups.clear()
     @exchange(0s)
     :done
   }
@@ -219,6 +235,7 @@ fn Helpers.translate(edit self, take news: children.Event<Client>) {
     }
     :writable(_) => {}
     :exited(client, result) => {
+      @kill_group(client)
       @endings[client] = result.status
       @split_lines(client, [], true)
       errors = @errors[client].utf8_lossy()

@@ -32,29 +32,32 @@ while kill -STOP $! 2> /dev/null; do
 done
 wait $!
 
+# A helper's parent is the process that watches it, so this tells it which process is the tester.
+replay_with() { sh -c 'TESTER=$$ exec "$PROGRAM" replay script --helper "$0"' "$1"; }
+
 # In every play, this helper grants a lock in time, but stops the tester until the wait is over.
 cat > hides <<'END'
 #!/bin/sh
 echo "ready $$"
 while read -r request; do
   sleep "$DELAY"
-  kill -STOP $PPID
+  kill -STOP $TESTER
   echo ok
   sleep 0.4
-  kill -CONT $PPID
+  kill -CONT $TESTER
 done
 END
 chmod +x hides
 printf 'clients 1\n0: lock shared 0 1 wait 400\n' > script
-for delay in 0 0.1 0.25; do DELAY=$delay "$PROGRAM" replay script --helper ./hides; done
+for delay in 0 0.1 0.25; do (export DELAY=$delay; replay_with ./hides); done
 
 # This helper stops the tester as it exits, and leaves a process behind that has its streams.
 cat > stops <<'END'
 #!/bin/sh
 ./helper "$1"
-(sleep 2.5; kill -CONT $PPID; sleep 1) &
-kill -STOP $PPID
+(sleep 2.5; kill -CONT $TESTER; sleep 1) &
+kill -STOP $TESTER
 END
 chmod +x stops
 printf 'clients 1\ntimeout 2000\n0: unlock 0 1\n' > script
-"$PROGRAM" replay script --helper ./stops
+replay_with ./stops
