@@ -420,6 +420,80 @@ test "a race fails if it ends well, but no order could get there" with scenarios
   })
 }
 
+test "a race's report has the waiter that made it fail" with scenarios {
+  with_tool(() => {
+    script = """
+      clients 3
+      0: lock exclusive 0 1
+      1: lock exclusive 0 1 wait 5000
+      0: unlock 0 1
+      & 2: lock shared 0 1
+      """
+    shown = """
+      step 1, 0: lock exclusive 0 1
+        0 says ok
+        model: 0 holds exclusive 0 1
+      step 2, 1: lock exclusive 0 1 wait 5000
+      step 3, 0: unlock 0 1
+      step 4, & 2: lock shared 0 1
+        0 says ok
+        1 says ok
+        2 says ok
+      failed: no order of the racing steps explains their replies
+        at step 2, 1: lock exclusive 0 1 wait 5000
+        it said: ok
+        at step 3, 0: unlock 0 1
+        it said: ok
+        at step 4, & 2: lock shared 0 1
+        it said: ok
+        model: 0 holds exclusive 0 1
+
+      """
+    expect replay_race(script, [
+      ("lock exclusive 0 1 wait 5000", 800, "ok"),
+      ("lock shared 0 1", 1500, "ok"),
+    ]) == CommandResult { exit_code: 1, stdout: shown }
+  })
+}
+
+test "a race's report has its waiters in step order, and none that's still blocked" with scenarios {
+  with_tool(() => {
+    script = """
+      clients 5
+      0: lock exclusive 0 3
+      4: lock shared 1 1 wait 5000
+      3: lock shared 2 1 wait 5000
+      1: lock shared 0 1 wait 5000
+      2: lock exclusive 0 1
+      & 0: unlock 0 2
+      """
+    ending = """
+        0 says ok
+        1 says ok
+        4 says ok
+        2 says ok
+      failed: no order of the racing steps explains their replies
+        at step 2, 4: lock shared 1 1 wait 5000
+        it said: ok
+        at step 4, 1: lock shared 0 1 wait 5000
+        it said: ok
+        at step 5, 2: lock exclusive 0 1
+        it said: ok
+        at step 6, & 0: unlock 0 2
+        it said: ok
+        model: 0 holds exclusive 0 3
+
+      """
+    result = replay_race(script, [
+      ("lock shared 2 1 wait 5000", 5000, "timeout"),
+      ("lock shared 1 1 wait 5000", 1600, "ok"),
+      ("lock shared 0 1 wait 5000", 700, "ok"),
+      ("lock exclusive 0 1", 2000, "ok"),
+    ])
+    expect result.exit_code == 1 and result.stdout.ends_with(ending)
+  })
+}
+
 test "a waiter's grant can explain a racing step's reply" with scenarios {
   with_tool(() => {
     script = """
