@@ -271,6 +271,42 @@ test "a race with no order has each step that was sent, and only what was said i
     and failure.steps_used == 5
 }
 
+type Fate = granted_before | granted_in_race | timed_out_in_race | still_blocked
+
+// Each waiter wants its own byte of client 0's, which is unlocked if it's to be granted. The race
+// has no order, because clients 5 and 6 both get byte 9.
+test "a race with no order lists its steps and the grants that were judged with it, in step order" (
+  fates: [Fate; 4],
+  is_reversed: Bool,
+) {
+  var lines: List<Text> = ["0: lock exclusive 0 4", "7: lock exclusive 4 4"]
+  var events: List<(Int, Event)> = []
+  for client in 2..8 { events.push((0, :said(client, "ready {10 + client}"))) }
+  events.extend([(1, :said(0, "ok")), (2, :said(7, "ok"))])
+  var expected = List<Text>()
+  for at, fate in fates {
+    client: Client = 4 - at
+    byte = if fate is :granted_in_race { at } else if fate is :granted_before { 10 + at } else { 4 }
+    if fate is :granted_in_race { expected.push("{lines.size} it said: ok") }
+    lines.push("{client}: lock shared {byte} 1 wait 100")
+    if fate is :granted_before { events.push((5 * at + 5, :said(client, "ok"))) }
+    if fate is :granted_in_race | :timed_out_in_race {
+      reply = if fate is :granted_in_race { "ok" } else { "timeout" }
+      events.push((if is_reversed { 200 - at } else { 200 + at }, :said(client, reply)))
+    }
+  }
+
+  lines.push("0: unlock 0 4\n& 5: lock exclusive 9 1\n& 6: lock exclusive 9 1")
+  for client in [0, 5, 6] { events.push((300, :said(Client(client), "ok"))) }
+  expected.extend(["6 it said: ok", "7 it said: ok", "8 it said: ok"])
+  events.sort_by(event => event.0)
+
+  var clients = greeted(events)
+  expect play(edit clients, lines.join("\n"), 8) is :failed(failure)
+    and failure.violation.fault == :no_order
+    and failure.racers.map(racer => "{racer.step} {racer.evidence else "nothing"}") == expected
+}
+
 test "silence, a bad reply and a death are reported in a race as they are outside one" {
   (event, fault) = each(
     (Event.quiet, Fault.no_reply),
