@@ -90,7 +90,7 @@ pub type Referee {
   pub readonly locks: Locks,
   pub readonly waits: Waits = Waits {},
   // The steps of the race that's yet to be judged, if there is one.
-  pub readonly race: List<Sent> = [],
+  race: List<Sent> = [],
   ids: List<ProcessId>,
   timeout: Duration,
   calls: List<Call> = [],
@@ -124,6 +124,14 @@ pub fn Referee.is_settled(self) -> Bool {
 // The position in the script of the client's open request.
 pub fn Referee.open_step(self, client: Client) -> Size? {
   @calls.first_where(call => call.client == client)?.step
+}
+
+// The position and client of each step that's judged with the race, in the order they were sent.
+// Those are its own steps, and the earlier waiters that have said `ok`.
+pub fn Referee.racers(self) -> List<(Size, Client)> {
+  @calls
+    .filter(call => call.reply == :ok or @race.any(sent => sent.position == call.step))
+    .map(call => (call.step, call.client))
 }
 
 // The clients whose death could change the right reply to another's open request. Each is in the

@@ -49,8 +49,9 @@ pub NoTrace is Trace {
 }
 
 // `evidence` is what the client said, or how it ended. The script's first `steps_used` steps led
-// here. If no order explains a race, `racers` has each of its steps that was sent. `is_garbled`
-// says that the client's line wasn't a reply at all.
+// here. If no order explains a race, `racers` has each of its steps that was sent, after the
+// waiters whose grants were judged with it. `is_garbled` says that the client's line wasn't a reply
+// at all.
 pub data Failure {
   violation: Violation,
   evidence: Text?,
@@ -206,10 +207,7 @@ fn Game.blame(edit self, violation: Violation) -> Failure {
 fn Game.failure(self, violation: Violation, locks: Locks) -> Failure {
   evidence = copy @evidence.get(violation.client)
   racers = if violation.fault is :no_order {
-    @referee.race.map(sent => Racer {
-      step: sent.position,
-      evidence: copy @evidence.get(sent.step.client),
-    })
+    @referee.racers().map(((step, client)) => Racer { step, evidence: copy @evidence.get(client) })
   } else {
     []
   }
