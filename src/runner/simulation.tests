@@ -96,6 +96,11 @@ FakeClients is Clients {
 }
 
 fn serve(client: Client, lag: Duration) {
+  answer_steps(client, lag)
+  Wires.put_event(:ended(client, true, ""))
+}
+
+fn answer_steps(client: Client, lag: Duration) {
   Wires.put_event(:said(client, "ready {process_of(client).id}"))
   while posted.wait_for_item(() => Wires.take_step(client)) is :ok(some(line)) {
     _ = tasks.sleep(lag * Random.below(10) / 10)
@@ -104,16 +109,14 @@ fn serve(client: Client, lag: Duration) {
     if tasks.is_canceled() { return }
     Wires.put_event(:said(client, reply))
   }
-
-  if not tasks.is_canceled() { Wires.put_event(:ended(client, true, "")) }
 }
 
-// The client dies `after` its start, whatever it's doing. Its locks go at once, and the news of its
-// end takes `news_time`.
+// The client dies `after` its start, whatever it's doing, or as its input ends if that's sooner.
+// Its locks go at once, and the news of its end takes `news_time`.
 type Crash { client: Client, after: Duration, news_time: Duration }
 
 fn serve_until(crash: Crash, lag: Duration) {
-  _ = tasks.within(crash.after, () => serve(crash.client, lag))
+  _ = tasks.within(crash.after, () => answer_steps(crash.client, lag))
   Library.unlock(process_of(crash.client), Range { start: 0, end: file_size })
   _ = tasks.sleep(crash.news_time)
   Wires.put_event(:ended(crash.client, false, "it crashed"))
@@ -231,8 +234,7 @@ type AnyClient = Int where 0 <= it < client_count
 type Lifetime = Int where 1 <= it <= 100
 type NewsTime = Int where 0 <= it < 100
 
-// The script lasts longer than any of these lifetimes. The shorter wait can run out before the news
-// of the crash has come.
+// The shorter wait can run out before the news of the crash has come.
 test "if the library is correct, a helper's crash is the only thing that's ever blamed" (
   seed: u64,
   client: AnyClient,
