@@ -32,20 +32,12 @@ const news_time = 250ms
 const usual_news_time = 5ms
 
 // The lock files go in `folder`. Unless `shows_errors`, a helper's standard error is only quoted if
-// it dies.
-pub data Setup {
-  program: cli.Setting,
-  folder: Path,
-  shows_errors: Bool,
-  is_trial: Bool = false,
-  death_wait: Duration = news_time,
-}
+// it dies. A *trial* is a play that only guides the shrinking of a fault, and is never reported.
+pub data Setup { program: cli.Setting, folder: Path, shows_errors: Bool, trial_of: Fault? = none }
 
-// For the plays that only guide the shrinking of this fault. Dozens of them fail, and each would
-// spend its time waiting for news that isn't coming.
-pub fn Setup.for_trials(self, fault: Fault) -> Setup {
-  death_wait = if fault is :helper_died { news_time } else { usual_news_time }
-  Setup { ..self, is_trial: true, death_wait }
+// Dozens of trials fail, and each would spend its time waiting for a death that isn't coming.
+fn Setup.death_wait(self) -> Duration {
+  if @trial_of is none | some(:helper_died) { news_time } else { usual_news_time }
 }
 
 // Each call has new processes and a new file, so nothing is left over from another script.
@@ -58,7 +50,7 @@ pub fn play(setup: Setup, script: Script, timeout: Millis) -> Play {
 
     var helpers = Helpers {
       processes: Children<Client>.new(max_line_bytes),
-      death_wait: setup.death_wait,
+      death_wait: setup.death_wait(),
     }
 
     played = {
@@ -71,7 +63,8 @@ pub fn play(setup: Setup, script: Script, timeout: Millis) -> Play {
     }
 
     helpers.stop()
-    if played.outcome is :failed(failure) and helpers.may_be_from_a_stop(failure, setup.is_trial) {
+    is_trial = setup.trial_of is not none
+    if played.outcome is :failed(failure) and helpers.may_be_from_a_stop(failure, is_trial) {
       await_stop()
     }
 

@@ -7,6 +7,7 @@ import ./helpers { Setup }
 import ./report { say }
 import ./runner/referee { Waits }
 import ./runner/runner { NoTrace, NoVerdict, Outcome, Play, Trace }
+import ./runner/violations { Fault }
 import ./script/generator { Count, Shape }
 import ./script/reproducer { Reproducer }
 import ./script/steps { Millis, Script }
@@ -81,7 +82,8 @@ fn Search.finish_attempt(self, first: Ran<Play>, script: Script) -> Ran<Outcome>
   }
 }
 
-fn Search.attempt(self, setup: Setup, script: Script) -> Ran<Outcome> {
+fn Search.attempt(self, script: Script, trial_of: Fault?) -> Ran<Outcome> {
+  setup = Setup { ..@setup, trial_of }
   @catch_problems(() => with Trace = NoTrace {} { attempts.make(setup, script, @timeout) })
 }
 
@@ -138,8 +140,8 @@ pub fn Search.save_and_shrink(self, found: Found, folder: Path) {
   file: Path = "{folder}/{name}"
   say("saved in {file.display()}, and shrinking")
 
-  trial_setup = @setup.for_trials(failing.failure.violation.fault)
-  ending: timed.Ending = with Replays = Replayer { search: self, trial_setup } {
+  fault = failing.failure.violation.fault
+  ending: timed.Ending = with Replays = Replayer { search: self, fault } {
     match @shrink_time {
       some(limit) => timed.shrink_within(limit, failing)
       none => :finished(shrinker.shrink(failing))
@@ -159,7 +161,7 @@ pub fn Search.save_and_shrink(self, found: Found, folder: Path) {
   say("shrunk to {size.with_noun("step", "steps")} in {file.display()}{caveat}:\n\n{text}")
 }
 
-type Replayer { search: Search, trial_setup: Setup }
+type Replayer { search: Search, fault: Fault }
 
 Replayer is Replays {
   fn play(self, script: Script, is_reported: Bool) -> Replays.play {
@@ -171,8 +173,7 @@ Replayer is Replays {
         and real == outcome
     }
 
-    setup = if is_reported { @search.setup } else { @trial_setup }
-    match @search.attempt(setup, script) {
+    match @search.attempt(script, if is_reported { none } else { @fault }) {
       :ran(outcome) => :ran(outcome)
       :no_verdict(why) => :no_verdict(why)
     }
