@@ -16,8 +16,8 @@
   a failure may not repeat on every play, and here a replay of a saved file makes several attempts.
   A script that wasn't shrunk gets 20, and may fail too seldom even for that.
 - **What if a helper that's killed had started a daemon that other scripts share?** It's under that
-  helper, so it's killed. A script that runs beside it may then fail, and be the one that's reported.
-  Start such a daemon before the run.
+  helper, so it's killed. A script that runs beside it may then fail, and be the one that's
+  reported. Start such a daemon before the run.
 
 ## Rules that must always hold
 1. After every step, the model's ranges for one process never overlap each other, and adjacent
@@ -76,7 +76,8 @@
 - A death only takes the place of a reply that the model disagrees with, and only if the dead helper
   was in the way of an open request, or had a wait or a racing step open. Its report has the model
   from before the last reply.
-- Each helper has a session of its own, so it can't use the terminal, and its parent isn't the tester.
+- Each helper has a session of its own, so it can't use the terminal, and its parent isn't the
+  tester.
 - A helper that can't start gives no verdict only after 250 ms, in case the job is being stopped.
 - `replay` shows a helper's standard error. `run` only quotes the last 2 KB, if the helper dies.
 - Scripts' seeds count up from `--seed`. A run stops at a failure, and reports the earliest seed's.
